@@ -1,0 +1,44 @@
+// Colors, for the screen and for print.
+
+pub type Percentage = Decimal(6)
+pub type Ink = Percentage where 0 <= it <= 100
+
+// An RGB color never equals a CMYK one, since converting between them depends on the press.
+pub type Color = rgb(u8, u8, u8) | cmyk(Ink, Ink, Ink, Ink)
+
+// Whether the text is meant to spell a color out, and so can't be a house color's name.
+pub fn is_literal(text: Str) -> Bool {
+  text.starts_with("#") or text.lower_ascii().starts_with("cmyk(")
+}
+
+// Reads #C8102E, #F00 or cmyk(0, 100, 80, 5).
+pub fn parse(text: Str) -> Color? {
+  if text.strip_prefix("#") is some(digits) { return parse_hex(digits) }
+  lowered = text.lower_ascii()
+  inside = try (try lowered.strip_prefix("cmyk(")).strip_suffix(")")
+  inks = inside.split(',').map(part => parse_ink(part))
+  [some(cyan), some(magenta), some(yellow), some(black)] = inks else return none
+  :cmyk(cyan, magenta, yellow, black)
+}
+
+fn parse_hex(digits: Str) -> Color? {
+  number = try digits.parse_digits(16)
+  match digits.size {
+    3 => :rgb(u8(number / 256 * 17), u8(number / 16 % 16 * 17), u8(number % 16 * 17))
+    6 => :rgb(u8(number / 65536), u8(number / 256 % 256), u8(number % 256))
+    else => none
+  }
+}
+
+fn parse_ink(text: Str) -> Ink? { Ink.of(try Percentage.read(text.trim().trim_suffix("%"))) }
+
+fn spell_ink(ink: Percentage) -> Text { ink.text().without_trailing_zeros() }
+
+pub fn Color.spelling(self) -> Text {
+  match self {
+    :rgb(red, green, blue) => "#{red.hex(2)}{green.hex(2)}{blue.hex(2)}".upper_ascii()
+    :cmyk(cyan, magenta, yellow, black) => {
+      "cmyk({spell_ink(cyan)}, {spell_ink(magenta)}, {spell_ink(yellow)}, {spell_ink(black)})"
+    }
+  }
+}
