@@ -1,0 +1,70 @@
+// The house colors by name, and how values are spelled in copy, in style sheets and in reports.
+import ./color { Color }
+import ./look { Attribute, Points, TypeSize, Value, Weight }
+
+pub data Palette { colors: Map<Text, Color> = Map() }
+
+table WeightName | weight: Weight {
+  thin           | 100
+  extralight     | 200
+  light          | 300
+  regular        | 400
+  medium         | 500
+  semibold       | 600
+  bold           | 700
+  extrabold      | 800
+  black          | 900
+}
+
+// Whether the name of a font, a style or a color can be written in a tag and read back.
+pub fn is_name(text: Str) -> Bool {
+  not text.is_empty()
+    and text == text.trim()
+    and text.char_list().all(char => char is not '<' | '>' and not char.is_unsafe_to_print())
+}
+
+pub fn Palette.parse(self, attribute: Attribute, text: Str) -> Value? {
+  match attribute {
+    :font => if is_name(text) { :font(text) } else { none }
+    :size => :size(try TypeSize.of(try Points.read(text.trim_suffix("pt").trim_end())))
+    :weight => :weight(try parse_weight(text))
+    :color =>
+      :color(if color.is_literal(text) { try color.parse(text) } else { try @colors.get(text) })
+  }
+}
+
+fn parse_weight(text: Str) -> Weight? {
+  if WeightName.from_name(text.lower_ascii()) is some(named) { return named.weight }
+  Weight.of(try text.parse_digits(10))
+}
+
+// Says why `parse` refused the text.
+pub fn complaint(attribute: Attribute, text: Str) -> Text {
+  "\"{text}\" isn't a {attribute.name}: expected {expected(attribute)}"
+}
+
+table expected(attribute: Attribute) -> Str {
+  :font   => "a name without <, > or control characters"
+  :size   => "a number of points above 0, with at most 6 decimal places"
+  :weight => "a name such as regular or bold, or a number from 1 to 1000"
+  :color  => "a house color, #RRGGBB or cmyk(C, M, Y, K)"
+}
+
+// Uses a name wherever there's one for exactly this value.
+pub fn Palette.spell(self, value: Value) -> Text {
+  match value {
+    :font(font) => font
+    :size(size) => size.text().without_trailing_zeros()
+    :weight(weight) => {
+      named = WeightName.all.first_where(named => named.weight == weight) else return "{weight}"
+      named.name
+    }
+    :color(wanted) => {
+      for name, house_color in @colors {
+        if house_color == wanted { return name }
+      }
+
+      wanted.spelling()
+    }
+  }
+}

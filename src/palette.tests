@@ -1,0 +1,37 @@
+fn house() -> Palette {
+  var colors = Map<Text, Color>()
+  colors["Brand Red"] = :rgb(200, 16, 46)
+  colors["Sale Red"] = :rgb(200, 16, 46)
+  Palette { colors }
+}
+
+fn respelled(attribute: Attribute, text: Str) -> Text? {
+  house().spell(try house().parse(attribute, text))
+}
+
+test respelled {
+  :font, "Gill Sans"            => "Gill Sans"
+  :font, ""                     => none
+  :font, "a>b"                  => none
+  :size, "100"                  => "100"
+  :size, "12.50 pt"             => "12.5"
+  :size, "11.999999"            => "11.999999"
+  :size, "11.9999999"           => none
+  :size, "0"                    => none
+  :size, "-3"                   => none
+  :size, "99999999999999999999" => none
+  :weight, "700"                => "bold"
+  :weight, "Bold"               => "bold"
+  :weight, "450"                => "450"
+  :weight, "1001"               => none
+  :color, "#c8102e"             => "Brand Red"
+  :color, "Sale Red"            => "Brand Red"
+  :color, "#c8102f"             => "#C8102F"
+  :color, "Teal"                => none
+}
+
+test "a value reads back as it was written" (value: Value) {
+  is_refused = value is :font(name) and not is_name(name)
+  read_back = house().parse(value.attribute(), house().spell(value))
+  expect if is_refused { read_back is none } else { read_back == value }
+}
