@@ -1,0 +1,38 @@
+// The house style sheet, with its inheritance already worked out.
+import ./look { Formatting, Look }
+import ./palette { Palette }
+
+pub data ParagraphStyle { name: Text, look: Look }
+pub data CharacterStyle { name: Text, formatting: Formatting }
+
+pub type ParagraphStyleId = index of Sheet.paragraph_styles
+pub type CharacterStyleId = index of Sheet.character_styles
+
+pub data Sheet {
+  palette: Palette,
+  paragraph_styles: List<ParagraphStyle>,
+  character_styles: List<CharacterStyle>,
+} where paragraph_styles.size > 0
+
+// The style of a paragraph that doesn't name one.
+pub fn Sheet.default_style(self) -> ParagraphStyleId { ParagraphStyleId.at(@paragraph_styles, 0) }
+
+pub fn Sheet.find_paragraph_style(self, name: Str) -> ParagraphStyleId? {
+  ParagraphStyleId.at(
+    @paragraph_styles,
+    try @paragraph_styles.find_where(style => style.name == name),
+  )
+}
+
+pub fn Sheet.find_character_style(self, name: Str) -> CharacterStyleId? {
+  CharacterStyleId.at(
+    @character_styles,
+    try @character_styles.find_where(style => style.name == name),
+  )
+}
+
+// How text looks in these styles, with no overrides.
+pub fn Sheet.look(self, paragraph: ParagraphStyleId, character: CharacterStyleId?) -> Look {
+  plain = @paragraph_styles[paragraph].look
+  if character is some(id) { plain.formatted(@character_styles[id].formatting) } else { plain }
+}
