@@ -7,4 +7,6 @@ const house_bytes: [u8] = embed "../examples/house.styles"
 pub fn house_text() -> Text { house_bytes.utf8_lossy() }
 
 // The sample sheet, with any more sections at its end.
-pub fn house(more: Str = "") -> Sheet { sheet_reader.parse(house_text() + more) }
+pub fn house(more: Str = "") -> Sheet {
+  sheet_reader.parse(house_text() + more) catch _ { panic("the sample sheet is valid") }
+}

@@ -1,0 +1,38 @@
+// Copy as it really looks. It has no manual formatting: that's whatever lies between a run's look
+// and its styles, so changing the styles can't change the appearance.
+import ./look { Formatting, Look }
+import ./sheet { CharacterStyleId, ParagraphStyleId, Sheet }
+
+pub const byte_order_mark = "\u{FEFF}"
+
+pub table Ending | text: Str {
+  crlf           | "\r\n"
+  lf             | "\n"
+  cr             | "\r"
+  end_of_copy    | ""
+}
+
+// Neighboring characters with the same look and the same character style.
+pub data Run { text: Text, look: Look, style: CharacterStyleId? }
+
+// One line of the copy.
+pub data Paragraph { style: ParagraphStyleId, runs: List<Run>, ending: Ending }
+
+// The last paragraph, which may be empty, is the only one that ends with :end_of_copy.
+pub data Document { has_byte_order_mark: Bool, paragraphs: List<Paragraph> }
+
+// Adds a run, or extends the last one if nothing sets them apart.
+pub fn add_run(edit runs: List<Run>, take run: Run) {
+  if edit runs.last() is some(last) and last.look == run.look and last.style == run.style {
+    last.text.add(run.text)
+  } else {
+    runs.push(run)
+  }
+}
+
+// The manual formatting that a run needs on top of its styles.
+pub fn Run.overrides(self, house: Sheet, paragraph: ParagraphStyleId) -> Formatting {
+  claim house.look(paragraph, @style).formatted(result) == @look
+
+  house.look(paragraph, @style).overrides_for(@look)
+}
