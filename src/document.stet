@@ -30,6 +30,12 @@ pub fn add_run(edit runs: List<Run>, take run: Run) {
   }
 }
 
+// The first run of each stretch, which is all the neighboring characters that look the same.
+// Overrides are counted by stretch, so that the count doesn't depend on how the copy was tagged.
+pub fn Paragraph.stretches(self) -> List<Run> {
+  @runs.chunks_by(run => run.look).map(runs => runs[0])
+}
+
 // The manual formatting that a run needs on top of its styles.
 pub fn Run.overrides(self, house: Sheet, paragraph: ParagraphStyleId) -> Formatting {
   claim house.look(paragraph, @style).formatted(result) == @look

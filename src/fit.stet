@@ -1,6 +1,76 @@
 // Picks the named styles that need the fewest overrides.
+import ./document { Paragraph, Run }
 import ./look { Look }
 import ./sheet { CharacterStyleId, ParagraphStyleId, Sheet }
+
+// Gives the paragraph, and each of its runs, the style that fits best.
+pub fn restyle(house: Sheet, paragraph: Paragraph) -> Paragraph {
+  // Nothing changes but the styles.
+  claim result.ending == paragraph.ending and result.runs.size == paragraph.runs.size
+  claim every at, run in paragraph.runs {
+    result.runs[at].text == run.text and result.runs[at].look == run.look
+  }
+
+  claim result.style == best_paragraph_style(house, paragraph)
+  claim every at, run in paragraph.runs {
+    result.runs[at].style == best_character_style(house, result.style, run.look, run.style)
+  }
+
+  style = best_paragraph_style(house, paragraph)
+  runs = paragraph.runs.map(run => Run {
+    ..run,
+    style: best_character_style(house, style, run.look, run.style),
+  })
+
+  Paragraph { style, runs, ending: paragraph.ending }
+}
+
+fn best_paragraph_style(house: Sheet, paragraph: Paragraph) -> ParagraphStyleId {
+  // No choice needs fewer overrides.
+  claim every other: ParagraphStyleId {
+    if Int(other) < house.paragraph_styles.size {
+      total_cost(house, result, paragraph) <= total_cost(house, other, paragraph)
+    }
+  }
+
+  // The applied style only gives way to one that's strictly better.
+  claim result == paragraph.style
+    or total_cost(house, result, paragraph) < total_cost(house, paragraph.style, paragraph)
+
+  var best = paragraph.style, fewest = total_cost(house, paragraph.style, paragraph)
+  for id: ParagraphStyleId, _ in house.paragraph_styles {
+    invariant fewest == total_cost(house, best, paragraph)
+    invariant best == paragraph.style or fewest < total_cost(house, paragraph.style, paragraph)
+    invariant every other: ParagraphStyleId {
+      if Int(other) < Int(id) { fewest <= total_cost(house, other, paragraph) }
+    }
+
+    needed = total_cost(house, id, paragraph)
+    wins_tie = needed == fewest
+      and best != paragraph.style
+      and upheaval(house, id, paragraph) < upheaval(house, best, paragraph)
+    if needed < fewest or wins_tie {
+      best = id
+      fewest = needed
+    }
+  }
+
+  best
+}
+
+// How many overrides the paragraph needs in this style, if each stretch has its best character
+// style.
+fn total_cost(house: Sheet, style: ParagraphStyleId, paragraph: Paragraph) -> Int {
+  paragraph.stretches().sum(run => {
+    cost(house, style, best_character_style(house, style, run.look, run.style), run.look)
+  })
+}
+
+// How many runs would change their character style. This settles a tie between two new paragraph
+// styles.
+fn upheaval(house: Sheet, style: ParagraphStyleId, paragraph: Paragraph) -> Int {
+  paragraph.runs.count(run => best_character_style(house, style, run.look, run.style) != run.style)
+}
 
 // How many overrides it takes to get the look from these styles.
 fn cost(

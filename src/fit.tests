@@ -1,4 +1,5 @@
 import ./copy_reader
+import ./copy_writer
 import ./samples { house }
 
 // Names the best character style for the first run. Loud looks just like Strong.
@@ -24,4 +25,42 @@ test "a tie keeps the applied character style" {
 
 test "a tie between new character styles goes to the plainer one" {
   expect character_style_for("<para Subhead><color Brand Red>a</color>") == "Alert"
+}
+
+fn restyled(text: Str, more_styles: Str = "") -> Text {
+  styles = house(more_styles)
+  var read = copy_reader.parse(styles, text)
+  read.paragraphs = read.paragraphs.map(paragraph => restyle(styles, paragraph))
+  copy_writer.write(styles, read)
+}
+
+test "a pile of tags becomes a paragraph style" {
+  pile = "<font Futura><size 24><weight bold><color #C8102E>Sale</color></weight></size></font>"
+  expect restyled(pile) == "<para Headline>Sale"
+}
+
+test "paragraph and character styles are chosen together" {
+  // Subhead is closer by itself, but Body with two character styles needs no override at all.
+  badge = "[character Badge]\nfont = Futura\nsize = 18\n"
+  expect restyled(
+    "<para Subhead><size 18><weight regular>a</weight>b</size>",
+    badge + "[character Big]\nbased on = Badge\nweight = bold",
+  ) == "<para Body><char Badge>a</char><char Big>b</char>"
+}
+
+test "a tie keeps the applied paragraph style" {
+  expect restyled("<para Legal><size 7>a</size>", "[paragraph Legal]\nbased on = Body")
+    == "<para Legal><size 7>a</size>"
+}
+
+test "a tie between new paragraph styles disturbs the fewest character styles" {
+  lead = "[paragraph Lead]\nbased on = Body\nweight = bold"
+  expect restyled("<para Subhead><font Garamond><size 10>a</size></font>", lead) == "<para Lead>a"
+}
+
+test "a stretch counts once, however many character styles it was tagged with" {
+  styles = house()
+  text = "<weight bold><size 9>a<char Strong>b</char>c</size></weight>"
+  expect total_cost(styles, styles.default_style(), copy_reader.parse(styles, text).paragraphs[0])
+    == 1
 }
