@@ -21,13 +21,45 @@ pub data Paragraph { style: ParagraphStyleId, runs: List<Run>, ending: Ending }
 // The last paragraph, which may be empty, is the only one that ends with :end_of_copy.
 pub data Document { has_byte_order_mark: Bool, paragraphs: List<Paragraph> }
 
+// Each byte of text, with its look.
+pub spec fn appearance(runs: [Run]) -> [(u8, Look)] {
+  last = runs.last() else return []
+  appearance(runs[..runs.size - 1]) + painted(last.text, last.look)
+}
+
+spec fn painted(text: [u8], paint: Look) -> [(u8, Look)] { text.map(byte => (byte, paint)) }
+
+pub proof fn styles_are_invisible(a: [Run], b: [Run]) {
+  require a.size == b.size
+  require every at, run in b { a[at].text == run.text and a[at].look == run.look }
+  claim appearance(a) == appearance(b)
+
+  if a.size > 0 { styles_are_invisible(a[..a.size - 1], b[..b.size - 1]) }
+}
+
 // Adds a run, or extends the last one if nothing sets them apart.
 pub fn add_run(edit runs: List<Run>, take run: Run) {
+  claim appearance(runs) == appearance(old runs) + painted(old run.text, old run.look)
+
   if edit runs.last() is some(last) and last.look == run.look and last.style == run.style {
     last.text.add(run.text)
   } else {
     runs.push(run)
   }
+}
+
+// Joins the runs that a change has left alike.
+pub fn Paragraph.joined(self) -> Paragraph {
+  claim appearance(result.runs) == appearance(@runs) and result.ending == @ending
+
+  var runs = List<Run>()
+  for at, run in @runs {
+    invariant appearance(runs) == appearance(@runs[..at])
+
+    add_run(edit runs, run)
+  }
+
+  Paragraph { style: @style, runs, ending: @ending }
 }
 
 // The first run of each stretch, which is all the neighboring characters that look the same.

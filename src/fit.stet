@@ -1,14 +1,30 @@
 // Picks the named styles that need the fewest overrides.
-import ./document { Paragraph, Run }
+import ./document { Document, Paragraph, Run }
 import ./look { Look }
 import ./sheet { CharacterStyleId, ParagraphStyleId, Sheet }
 
+pub fn restyle_all(house: Sheet, original: Document) -> Document {
+  // Every character stays where it was, and looks as it did.
+  claim result.paragraphs.size == original.paragraphs.size
+  claim every at, paragraph in original.paragraphs {
+    document.appearance(result.paragraphs[at].runs) == document.appearance(paragraph.runs)
+      and result.paragraphs[at].ending == paragraph.ending
+  }
+
+  paragraphs = original.paragraphs.map(paragraph => restyle(house, paragraph).joined())
+  Document { has_byte_order_mark: original.has_byte_order_mark, paragraphs }
+}
+
 // Gives the paragraph, and each of its runs, the style that fits best.
-pub fn restyle(house: Sheet, paragraph: Paragraph) -> Paragraph {
+fn restyle(house: Sheet, paragraph: Paragraph) -> Paragraph {
   // Nothing changes but the styles.
   claim result.ending == paragraph.ending and result.runs.size == paragraph.runs.size
   claim every at, run in paragraph.runs {
     result.runs[at].text == run.text and result.runs[at].look == run.look
+  }
+
+  claim document.appearance(result.runs) == document.appearance(paragraph.runs) by {
+    document.styles_are_invisible(result.runs, paragraph.runs)
   }
 
   claim result.style == best_paragraph_style(house, paragraph)

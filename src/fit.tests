@@ -1,5 +1,7 @@
+import ./clutter { Step, cluttered }
 import ./copy_reader
 import ./copy_writer
+import ./model
 import ./samples { house }
 
 // Names the best character style for the first run. Loud looks just like Strong.
@@ -29,9 +31,7 @@ test "a tie between new character styles goes to the plainer one" {
 
 fn restyled(text: Str, more_styles: Str = "") -> Text {
   styles = house(more_styles)
-  var read = copy_reader.parse(styles, text)
-  read.paragraphs = read.paragraphs.map(paragraph => restyle(styles, paragraph))
-  copy_writer.write(styles, read)
+  copy_writer.write(styles, restyle_all(styles, copy_reader.parse(styles, text)))
 }
 
 test "a pile of tags becomes a paragraph style" {
@@ -63,4 +63,36 @@ test "a stretch counts once, however many character styles it was tagged with" {
   text = "<weight bold><size 9>a<char Strong>b</char>c</size></weight>"
   expect total_cost(styles, styles.default_style(), copy_reader.parse(styles, text).paragraphs[0])
     == 1
+}
+
+test "runs that end up alike are joined" {
+  expect restyled("<char Strong>a</char><weight bold>b</weight>")
+    == "<para Body><char Strong>ab</char>"
+}
+
+test "by the model, the look is the same, the styles are the best and ties are kept" (
+  steps: List<Step>,
+) {
+  text = cluttered(steps)
+  before = model.lines(text)
+  after = model.lines(restyled(text))
+  expect after.size == before.size
+  for at, line in after {
+    was = before[at]
+    expect line.letters.map(letter => (letter.char, letter.values))
+      == was.letters.map(letter => (letter.char, letter.values))
+    expect model.paragraph_styles.all(other => was.fewest_in(line.style) <= was.fewest_in(other))
+    expect line.style == was.style or was.fewest_in(line.style) < was.fewest_in(was.style)
+    for place, letter in line.letters {
+      needed = model.overrides(line.style, letter.style, letter.values)
+      applied = was.letters[place].style
+      expect needed == model.fewest(line.style, letter.values)
+      expect letter.style == applied or needed < model.overrides(line.style, applied, letter.values)
+    }
+  }
+}
+
+test "cleaning twice changes nothing more" (steps: List<Step>) {
+  once = restyled(cluttered(steps))
+  expect restyled(once) == once
 }
