@@ -1,0 +1,15 @@
+import tasks
+import ./samples { house }
+
+const flyer: [u8] = embed "../examples/flyer.txt"
+
+// Changes one byte of valid copy, or cuts it off there. A loop that stops making progress runs into
+// the limits and fails this test.
+test "damaged copy is cleaned or refused" (position: u16, new_byte: u8?) {
+  var input = copy flyer
+  index = Int(position) % input.size
+  if new_byte is some(byte) { input[index] = byte } else { input.truncate(index) }
+  tasks.isolated(limits: tasks.Limits { cpu: :total(1s), memory: 1 << 28 }, () => {
+    _ = clean(house(), input.utf8_lossy()) catch copy_reader.CopyError(_) {}
+  })
+}
