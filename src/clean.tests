@@ -1,5 +1,5 @@
 import tasks
-import ./samples { house }
+import ./samples { house, usual }
 
 const flyer: [u8] = embed "../examples/flyer.txt"
 
@@ -10,6 +10,6 @@ test "damaged copy is cleaned or refused" (position: u16, new_byte: u8?) {
   index = Int(position) % input.size
   if new_byte is some(byte) { input[index] = byte } else { input.truncate(index) }
   tasks.isolated(limits: tasks.Limits { cpu: :total(1s), memory: 1 << 28 }, () => {
-    _ = clean(house(), input.utf8_lossy()) catch copy_reader.CopyError(_) {}
+    _ = clean(house(), input.utf8_lossy(), usual) catch copy_reader.CopyError(_) {}
   })
 }

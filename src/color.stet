@@ -42,3 +42,22 @@ pub fn Color.spelling(self) -> Text {
     }
   }
 }
+
+// The largest difference in any one channel, as a percentage of its range. It's none between an RGB
+// and a CMYK color.
+pub fn Color.distance(self, other: Color) -> Percentage? {
+  match (self, other) {
+    (:rgb(r1, g1, b1), :rgb(r2, g2, b2)) => {
+      steps = max((Int(r1) - r2).abs(), max((Int(g1) - g2).abs(), (Int(b1) - b2).abs()))
+
+      // Rounding up keeps a color that's just outside a tolerance outside it.
+      Percentage.units((steps * 100_000_000).ceil_div(255))
+    }
+    (:cmyk(c1, m1, y1, k1), :cmyk(c2, m2, y2, k2)) => {
+      max(max(gap(c1, c2), gap(m1, m2)), max(gap(y1, y2), gap(k1, k2)))
+    }
+    else => none
+  }
+}
+
+fn gap(a: Percentage, b: Percentage) -> Percentage { (a - b).abs() }

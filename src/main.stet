@@ -3,17 +3,29 @@ import cli
 import io
 import system
 import ./clean
+import ./color { Percentage }
+import ./look { Points }
+import ./near { Tolerance }
 import ./sheet_reader
 
 // Replaces manual formatting in tagged copy with named styles, without changing how it looks.
 data Options {
-  file: cli.File,    // the tagged copy
-  styles: cli.File,  // the house style sheet
-  out: cli.File?,    // save the cleaned copy here instead of printing it
+  file: cli.File,                    // the tagged copy
+  styles: cli.File,                  // the house style sheet
+  out: cli.File?,                    // save the cleaned copy here instead of printing it
+  size_within: SizeTolerance = 0.5,  // how far from a house size is near
+  color_within: ColorTolerance = 3,  // how far from a house color, in each channel, is near
 }
 
+type SizeTolerance = Points where it >= 0, "can't be negative"
+type ColorTolerance = Percentage where 0 <= it <= 100, "has to be from 0 to 100"
+
 Options is cli.Cli {
-  file as "COPY", styles as "-s --styles SHEET", out as "-o --out FILE"
+  file as "COPY",
+  styles as "-s --styles SHEET",
+  out as "-o --out FILE",
+  size_within as "--size-within POINTS",
+  color_within as "--color-within PERCENT"
 }
 
 table Problem  | exit_code: u8 {
@@ -43,7 +55,8 @@ fn run(options: Options) {
     fail failure(:bad_content, "{options.styles.text()}:{e.line}: {e.message}")
   }
 
-  cleaned = clean.clean(house, copy_text) catch e {
+  tolerance = Tolerance { size: options.size_within, color: options.color_within }
+  cleaned = clean.clean(house, copy_text, tolerance) catch e {
     fail failure(:bad_content, "{options.file.text()}:{e.line}:{e.column}: {e.message}")
   }
 

@@ -30,6 +30,17 @@ test "cleaned copy is printed or saved, and the report goes to standard error" w
   })
 }
 
+test "the tolerances decide what's reported, and not what's written" with scenarios {
+  with_tool(() => {
+    usual = run_command("-s house flyer")
+    expect usual.stderr.contains("size 13.9 is near") and usual.stderr.contains("#C9112E is near")
+    strict = run_command("-s house flyer --size-within 0.05 --color-within 0")
+    expect not strict.stderr.contains("near") and strict.stdout == usual.stdout
+    expect run_command("-s house flyer --size-within -1").exit_code == 2
+    expect run_command("-s house flyer --color-within 101").exit_code == 2
+  })
+}
+
 test "a byte order mark and line endings get through" with scenarios {
   with_tool(() => {
     write_file("ad", "\u{FEFF}a\r\nb")
