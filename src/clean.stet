@@ -5,16 +5,20 @@ import ./fit
 import ./near { Tolerance }
 import ./report
 import ./sheet { Sheet }
+import ./snap { Policy, Request }
 
+pub data Settings { tolerance: Tolerance, snap: List<Request> }
 pub data Cleaned { text: Text, report: Text }
 
-pub fn clean(house: Sheet, text: Str, tolerance: Tolerance) -> Cleaned {
+pub fn clean(house: Sheet, text: Str, settings: Settings) -> Cleaned {
   original = copy_reader.parse(house, text)
-  restyled = fit.restyle_all(house, original)
+  tolerance = settings.tolerance
+  policy = Policy { house: near.house_values(house), tolerance, requests: settings.snap }
+  restyled = fit.restyle_all(house, policy.snap(original))
 
   var findings: List<Text> = [report.summary(house, original, restyled)]
   for miss in near.find(house, original, tolerance) {
-    findings.push(report.near_match(house, miss))
+    findings.push(report.near_match(house, miss, policy.replacement(miss.found)))
   }
 
   Cleaned { text: copy_writer.write(house, restyled), report: findings.join("\n") }

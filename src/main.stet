@@ -7,12 +7,14 @@ import ./color { Percentage }
 import ./look { Points }
 import ./near { Tolerance }
 import ./sheet_reader
+import ./snap { Request }
 
 // Replaces manual formatting in tagged copy with named styles, without changing how it looks.
 data Options {
   file: cli.File,                    // the tagged copy
   styles: cli.File,                  // the house style sheet
   out: cli.File?,                    // save the cleaned copy here instead of printing it
+  snap: List<Request>,               // change near matches: all, sizes, colors, or one value
   size_within: SizeTolerance = 0.5,  // how far from a house size is near
   color_within: ColorTolerance = 3,  // how far from a house color, in each channel, is near
 }
@@ -24,6 +26,7 @@ Options is cli.Cli {
   file as "COPY",
   styles as "-s --styles SHEET",
   out as "-o --out FILE",
+  snap as "--snap WHAT",
   size_within as "--size-within POINTS",
   color_within as "--color-within PERCENT"
 }
@@ -56,7 +59,8 @@ fn run(options: Options) {
   }
 
   tolerance = Tolerance { size: options.size_within, color: options.color_within }
-  cleaned = clean.clean(house, copy_text, tolerance) catch e {
+  settings = clean.Settings { tolerance, snap: options.snap }
+  cleaned = clean.clean(house, copy_text, settings) catch e {
     fail failure(:bad_content, "{options.file.text()}:{e.line}:{e.column}: {e.message}")
   }
 

@@ -41,6 +41,17 @@ test "the tolerances decide what's reported, and not what's written" with scenar
   })
 }
 
+test "--snap takes a kind or a value, and may be repeated" with scenarios {
+  with_tool(() => {
+    everything = run_command("-s house flyer --snap all")
+    expect everything.stdout.contains("<para Subhead>This weekend only\n")
+    expect everything.stdout.contains("<char Price>$4</char>")
+    expect run_command("-s house flyer --snap sizes --snap '#c9112e'") == everything
+    expect run_command("-s house flyer --snap 13.9 --snap colors") == everything
+    expect run_command("-s house flyer --snap fonts").exit_code == 2
+  })
+}
+
 test "a byte order mark and line endings get through" with scenarios {
   with_tool(() => {
     write_file("ad", "\u{FEFF}a\r\nb")

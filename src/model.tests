@@ -89,3 +89,7 @@ pub fn Line.fewest_in(self, paragraph: Str) -> Int {
   stretches.dedup()
   stretches.sum(values => fewest(paragraph, values))
 }
+
+pub fn appearance(text: Str) -> List<List<(Char, Values)>> {
+  lines(text).map(line => line.letters.map(each => (each.char, each.values)))
+}

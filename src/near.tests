@@ -4,7 +4,8 @@ import ./samples { house, usual }
 
 fn reported(text: Str, more_styles: Str = "") -> List<Text> {
   styles = house(more_styles)
-  find(styles, copy_reader.parse(styles, text), usual).map(miss => report.near_match(styles, miss))
+  find(styles, copy_reader.parse(styles, text), usual)
+    .map(miss => report.near_match(styles, miss, none))
 }
 
 test "a near match is reported once, with each line that has it" {

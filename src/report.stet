@@ -1,5 +1,6 @@
 // Words the report that goes with the cleaned copy.
 import ./document { Document }
+import ./look { Value }
 import ./near { NearMatch }
 import ./sheet { Sheet }
 
@@ -15,8 +16,12 @@ fn override_count(house: Sheet, counted: Document) -> Int {
   }))
 }
 
-pub fn near_match(house: Sheet, miss: NearMatch) -> Text {
+pub fn near_match(house: Sheet, miss: NearMatch, replacement: Value?) -> Text {
   found = "{miss.found.attribute().name} {house.palette.spell(miss.found)}"
+  if replacement is some(value) {
+    return "Changed: {found} is now {house.palette.spell(value)} ({places(miss.lines)})."
+  }
+
   nearest = miss.nearest.map(value => house.palette.spell(value)).join(" and ")
   how_near = if miss.nearest.size > 1 { "equally near" } else { "near" }
   "Not changed: {found} is {how_near} {nearest} ({places(miss.lines)})."

@@ -1,0 +1,38 @@
+import ./clean { Cleaned }
+import ./clutter { Step, cluttered }
+import ./model
+import ./samples { house, usual }
+
+fn snapped(text: Str, requests: List<Request>, more_styles: Str = "") -> Cleaned {
+  clean.clean(house(more_styles), text, clean.Settings { tolerance: usual, snap: requests })
+}
+
+test "only what was asked for is changed" {
+  text = "<size 9.9>a</size><size 10.1>b</size><color cmyk(0,0,0,99)>c</color>"
+  a = "<size 9.9>a</size>"
+  b = "<size 10.1>b</size>"
+  c = "<color cmyk(0, 0, 0, 99)>c</color>"
+  expect snapped(text, []).text == "<para Body>{a}{b}{c}"
+  expect snapped(text, [:sizes]).text == "<para Body>ab{c}"
+  expect snapped(text, [:colors]).text == "<para Body>{a}{b}c"
+  expect snapped(text, [:only(:size(10.1)), :colors]).text == "<para Body>{a}bc"
+  expect snapped(text, [:everything]).text == "<para Body>abc"
+}
+
+test "the report says what was changed, and a tie is left alone" {
+  cleaned =
+    snapped("<size 9.9>a</size><size 9.5>b</size>", [:everything], "[character Small]\nsize = 9")
+  expect cleaned.text == "<para Body>a<size 9.5>b</size>"
+  expect cleaned.report == """
+    Overrides: 2 before, 1 after.
+    Changed: size 9.9 is now 10 (line 1).
+    Not changed: size 9.5 is equally near 10 and 9 (line 1).
+    """
+}
+
+test "by the model, every near match changes and nothing else does" (steps: List<Step>) {
+  text = cluttered(steps)
+  corrected = text.replace("10.2", "10").replace("#C9112E", "Brand Red")
+  expect model.appearance(snapped(text, [:everything]).text) == model.appearance(corrected)
+  expect model.appearance(snapped(text, []).text) == model.appearance(text)
+}
