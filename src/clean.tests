@@ -9,7 +9,7 @@ test "damaged copy is cleaned or refused" (position: u16, new_byte: u8?) {
   var input = copy flyer
   index = Int(position) % input.size
   if new_byte is some(byte) { input[index] = byte } else { input.truncate(index) }
-  settings = Settings { tolerance: usual, snap: [:everything] }
+  settings = Settings { tolerance: usual, snap: [:everything], suggest_at: 3 }
   tasks.isolated(limits: tasks.Limits { cpu: :total(1s), memory: 1 << 28 }, () => {
     _ = clean(house(), input.utf8_lossy(), settings) catch copy_reader.CopyError(_) {}
   })

@@ -17,10 +17,12 @@ data Options {
   snap: List<Request>,               // change near matches: all, sizes, colors, or one value
   size_within: SizeTolerance = 0.5,  // how far from a house size is near
   color_within: ColorTolerance = 3,  // how far from a house color, in each channel, is near
+  suggest_at: Uses = 3,              // suggest a style for an exception with this many uses
 }
 
 type SizeTolerance = Points where it >= 0, "can't be negative"
 type ColorTolerance = Percentage where 0 <= it <= 100, "has to be from 0 to 100"
+type Uses = Int where it >= 1, "has to be at least 1"
 
 Options is cli.Cli {
   file as "COPY",
@@ -28,7 +30,8 @@ Options is cli.Cli {
   out as "-o --out FILE",
   snap as "--snap WHAT",
   size_within as "--size-within POINTS",
-  color_within as "--color-within PERCENT"
+  color_within as "--color-within PERCENT",
+  suggest_at as "--suggest-at USES"
 }
 
 table Problem  | exit_code: u8 {
@@ -59,7 +62,7 @@ fn run(options: Options) {
   }
 
   tolerance = Tolerance { size: options.size_within, color: options.color_within }
-  settings = clean.Settings { tolerance, snap: options.snap }
+  settings = clean.Settings { tolerance, snap: options.snap, suggest_at: options.suggest_at }
   cleaned = clean.clean(house, copy_text, settings) catch e {
     fail failure(:bad_content, "{options.file.text()}:{e.line}:{e.column}: {e.message}")
   }

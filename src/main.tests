@@ -30,6 +30,47 @@ test "cleaned copy is printed or saved, and the report goes to standard error" w
   })
 }
 
+test "the example in README.md" with scenarios {
+  with_tool(() => {
+    result = run_command("-s house flyer --snap colors")
+    expect result.exit_code == 0
+    expect result.stdout == """
+      <para Headline>Summer Sale
+      <para Subhead><size 13.9>This weekend only</size>
+      <para Body>Peaches, <char Price>$2</char> a pound
+      <para Body>Cherries, <char Price>$4</char> a pound
+      <para Body><size 7>While supplies last.</size>
+      <para Body><size 7>Limit <char Strong>two</char> per customer.</size>
+      <para Body><size 7>Prices may vary by store.</size>
+
+      """
+    expect result.stderr == """
+      Overrides: 17 before, 6 after.
+      Not changed: size 13.9 is near 14 (line 2).
+      Changed: color #C9112E is now Brand Red (line 4).
+
+      Suggested styles, to add to the sheet:
+
+      # For 3 paragraphs (lines 5, 6, 7).
+      [paragraph Body 7pt]
+      based on = Body
+      size = 7
+
+      """
+  })
+}
+
+test "--suggest-at sets how often is often enough, and a near match gets a warning" with scenarios {
+  with_tool(() => {
+    expect not run_command("-s house flyer --suggest-at 4").stderr.contains("[paragraph")
+    expect run_command("-s house flyer --suggest-at 1").stderr.contains("""
+      # For 1 paragraph (line 2).
+      # Its size is a near match, which you may want to snap instead.
+      [paragraph Subhead 13.9pt]
+      """)
+  })
+}
+
 test "the tolerances decide what's reported, and not what's written" with scenarios {
   with_tool(() => {
     usual = run_command("-s house flyer")

@@ -3,13 +3,14 @@ import ./document { Document }
 import ./look { Value }
 import ./near { NearMatch }
 import ./sheet { Sheet }
+import ./suggest { Suggestion }
 
 pub fn summary(house: Sheet, original: Document, cleaned: Document) -> Text {
   "Overrides: {override_count(house, original)} before, {override_count(house, cleaned)} after."
 }
 
 // A stretch that's tagged in several ways counts as its most cluttered run.
-fn override_count(house: Sheet, counted: Document) -> Int {
+pub fn override_count(house: Sheet, counted: Document) -> Int {
   counted.paragraphs.sum(paragraph => paragraph.runs.chunks_by(run => run.look).sum(stretch => {
     counts = stretch.map(run => run.overrides(house, paragraph.style).count())
     counts.max() else panic("a stretch has a run")
@@ -27,7 +28,30 @@ pub fn near_match(house: Sheet, miss: NearMatch, replacement: Value?) -> Text {
   "Not changed: {found} is {how_near} {nearest} ({places(miss.lines)})."
 }
 
-fn places(lines: [Int]) -> Text {
+// A section that can be pasted into the style sheet as it is.
+pub fn suggestion(house: Sheet, suggested: Suggestion, near_values: [Value]) -> Text {
+  (kind, use, uses) = match suggested.exception.base {
+    :paragraph(_) => ("paragraph", "paragraph", "paragraphs")
+    :character(_) => ("character", "stretch", "stretches")
+  }
+
+  values = suggested.exception.formatting.values()
+  var out = "# For {suggested.lines.size.with_noun(use, uses)} ({places(suggested.lines)})."
+  for value in values.filter(value => near_values.has(value)) {
+    out.add("\n# Its {value.attribute().name} is a near match, which you may want to snap instead.")
+  }
+
+  out.add("\n[{kind} {suggested.name}]")
+  if suggested.exception.base.style_name(house) is some(parent) { out.add("\nbased on = {parent}") }
+  for value in values {
+    out.add("\n{value.attribute().name} = {house.palette.spell(value)}")
+  }
+
+  out
+}
+
+fn places(take lines: List<Int>) -> Text {
+  lines.dedup()
   noun = if lines.size == 1 { "line" } else { "lines" }
   numbers = lines.map(line => "{line}").join(", ")
   "{noun} {numbers}"

@@ -31,6 +31,10 @@ pub fn Sheet.find_character_style(self, name: Str) -> CharacterStyleId? {
   )
 }
 
+pub fn Sheet.set_by(self, character: CharacterStyleId?) -> Formatting {
+  if character is some(id) { @character_styles[id].formatting } else { Formatting {} }
+}
+
 // How text looks in these styles, with no overrides.
 pub fn Sheet.look(self, paragraph: ParagraphStyleId, character: CharacterStyleId?) -> Look {
   plain = @paragraph_styles[paragraph].look

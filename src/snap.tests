@@ -4,7 +4,11 @@ import ./model
 import ./samples { house, usual }
 
 fn snapped(text: Str, requests: List<Request>, more_styles: Str = "") -> Cleaned {
-  clean.clean(house(more_styles), text, clean.Settings { tolerance: usual, snap: requests })
+  clean.clean(house(more_styles), text, clean.Settings {
+    tolerance: usual,
+    snap: requests,
+    suggest_at: 3,
+  })
 }
 
 test "only what was asked for is changed" {

@@ -1,0 +1,55 @@
+import ./clutter { Step, cluttered }
+import ./copy_reader
+import ./fit
+import ./report
+import ./samples { house }
+
+fn restyled(styles: Sheet, text: Str) -> Document {
+  fit.restyle_all(styles, copy_reader.parse(styles, text))
+}
+
+fn suggested(text: Str, more_styles: Str = "") -> List<Text> {
+  styles = house(more_styles)
+  suggest(styles, restyled(styles, text), 3)
+    .map(suggestion => report.suggestion(styles, suggestion, []))
+}
+
+test "an exception has to recur" {
+  expect suggested("a<size 18>b</size>\n<size 7>c</size>\n".repeat(2)).is_empty()
+}
+
+test "recurring stretches get a character style" {
+  expect suggested("a<char Price><size 18>b</size></char>".repeat(3))
+    == ["# For 3 stretches (line 1).\n[character Price 18pt]\nbased on = Price\nsize = 18"]
+}
+
+test "recurring paragraphs get a paragraph style, and the most used style is first" {
+  expect suggested("<size 7><font Didot>a</font>b<font Didot>c</font></size>\n".repeat(3)) == [
+    "# For 6 stretches (lines 1, 2, 3).\n[character Didot]\nfont = Didot",
+    "# For 3 paragraphs (lines 1, 2, 3).\n[paragraph Body 7pt]\nbased on = Body\nsize = 7",
+  ]
+}
+
+test "a name that's taken isn't suggested" {
+  expect suggested("a<size 18>b</size>".repeat(3), "[character 18pt]\nsize = 17")[0]
+    .contains("[character 18pt (2)]")
+}
+
+test "each suggestion can be added to the sheet, and saves an override for every use" (
+  steps: List<Step>,
+) {
+  text = (cluttered(steps) + "\n").repeat(2)
+  before = restyled(house(), text)
+  overrides = report.override_count(house(), before)
+  var sections = ""
+  for suggestion in suggest(house(), before, 2) {
+    section = report.suggestion(house(), suggestion, [])
+    grown = house(section)
+    expect suggestion.lines.size >= 2
+    expect report.override_count(grown, restyled(grown, text)) <= overrides - suggestion.lines.size
+    sections += section + "\n"
+  }
+
+  // Everything in this copy recurs, so together the suggestions leave nothing to override.
+  expect report.override_count(house(sections), restyled(house(sections), text)) == 0
+}
