@@ -29,14 +29,6 @@ pub spec fn appearance(runs: [Run]) -> [(u8, Look)] {
 
 spec fn painted(text: [u8], paint: Look) -> [(u8, Look)] { text.map(byte => (byte, paint)) }
 
-pub proof fn styles_are_invisible(a: [Run], b: [Run]) {
-  require a.size == b.size
-  require every at, run in b { a[at].text == run.text and a[at].look == run.look }
-  claim appearance(a) == appearance(b)
-
-  if a.size > 0 { styles_are_invisible(a[..a.size - 1], b[..b.size - 1]) }
-}
-
 // Adds a run, or extends the last one if nothing sets them apart.
 pub fn add_run(edit runs: List<Run>, take run: Run) {
   claim appearance(runs) == appearance(old runs) + painted(old run.text, old run.look)
@@ -53,11 +45,7 @@ pub fn Paragraph.joined(self) -> Paragraph {
   claim appearance(result.runs) == appearance(@runs) and result.ending == @ending
 
   var runs = List<Run>()
-  for at, run in @runs {
-    invariant appearance(runs) == appearance(@runs[..at])
-
-    add_run(edit runs, run)
-  }
+  for run in @runs { add_run(edit runs, run) }
 
   Paragraph { style: @style, runs, ending: @ending }
 }

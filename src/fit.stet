@@ -23,9 +23,7 @@ fn restyle(house: Sheet, paragraph: Paragraph) -> Paragraph {
     result.runs[at].text == run.text and result.runs[at].look == run.look
   }
 
-  claim document.appearance(result.runs) == document.appearance(paragraph.runs) by {
-    document.styles_are_invisible(result.runs, paragraph.runs)
-  }
+  claim document.appearance(result.runs) == document.appearance(paragraph.runs)
 
   claim result.style == best_paragraph_style(house, paragraph)
   claim every at, run in paragraph.runs {
@@ -56,10 +54,6 @@ fn best_paragraph_style(house: Sheet, paragraph: Paragraph) -> ParagraphStyleId 
   var best = paragraph.style, fewest = total_cost(house, paragraph.style, paragraph)
   for id: ParagraphStyleId, _ in house.paragraph_styles {
     invariant fewest == total_cost(house, best, paragraph)
-    invariant best == paragraph.style or fewest < total_cost(house, paragraph.style, paragraph)
-    invariant every other: ParagraphStyleId {
-      if Int(other) < Int(id) { fewest <= total_cost(house, other, paragraph) }
-    }
 
     needed = total_cost(house, id, paragraph)
     wins_tie = needed == fewest

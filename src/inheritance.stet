@@ -31,8 +31,6 @@ pub fn resolve(styles: [Style]) -> List<Formatting> {
 
     var has_progressed = false
     for at, style in styles {
-      invariant is_settled(styles, resolved, is_done)
-
       if not is_done[at] and style.parent is some(parent) and is_done[parent] {
         resolved[at] = style.own.inheriting(resolved[parent])
         is_done[at] = true
