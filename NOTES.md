@@ -17,3 +17,23 @@
 5. A suggested style is for an exception that really recurs, and adding it to the sheet really
    saves overrides.
 6. My copy and my style sheet are never overwritten, and I never get half an output file.
+
+## Other rules
+- The applied paragraph style is kept in a tie even if another would need fewer character styles.
+  Text with no character style keeps none in a tie.
+- Between new paragraph styles that fit equally well, the one that changes the fewest character
+  styles wins. Between new character styles, no style wins, and then the one that sets the least.
+  After that, the earlier in the sheet wins.
+- Spaces are characters too, and keep their formatting.
+- Names of fonts, styles and colors are compared exactly, so `futura` isn't `Futura`.
+- A size or an ink with more than six decimal places is refused, never rounded.
+- An RGB color is never equal to, or near, a CMYK one.
+- A color that has a house name is written by that name, or the first if it has several.
+- A value that's equally near two house values is reported, and isn't changed even on request.
+- `--snap` with a value that isn't a near match in this copy does nothing.
+- Line endings (LF, CR LF or CR) and a byte order mark in the copy are kept. A sheet's lines end
+  with LF or CR LF.
+- Each cleaned line with text names its paragraph style and closes its own tags. Neighboring
+  stretches share a tag that they both need.
+- An override that runs through whole paragraphs is suggested as a paragraph style, and any other as
+  a character style. A suggestion that holds a near match says so.
