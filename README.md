@@ -80,6 +80,7 @@ The house sizes and colors are the named colors, and every size and color that a
 **Proved:**
 - Choosing styles changes no character and no character's look.
 - The overrides that are worked out for some text give exactly its look, and no fewer would.
+  Laying formatting over a look is only tested.
 - No other paragraph style in the sheet has a lower count of overrides than the one that's chosen,
   and under it, no other character style does. An applied style only gives way to one with a
   strictly lower count. The counting itself is only tested.

@@ -59,6 +59,10 @@ pub fn Formatting.count(self) -> Int {
 
 // Fills in whatever this doesn't set from the style that it's based on.
 pub fn Formatting.inheriting(self, parent: Formatting) -> Formatting {
+  claim every attribute: Attribute {
+    result.get(attribute) == (@get(attribute) else parent.get(attribute))
+  }
+
   Formatting {
     font: @font else parent.font,
     size: @size else parent.size,
