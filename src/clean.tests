@@ -1,4 +1,7 @@
 import tasks
+import ./jobs { Job }
+import ./model
+import ./sheet_reader
 import ./samples { house, usual }
 
 const flyer: [u8] = embed "../examples/flyer.txt"
@@ -13,4 +16,15 @@ test "damaged copy is cleaned or refused" (position: u16, new_byte: u8?) {
   tasks.isolated(limits: tasks.Limits { cpu: :total(1s), memory: 1 << 28 }, () => {
     _ = clean(house(), input.utf8_lossy(), settings) catch copy_reader.CopyError(_) {}
   })
+}
+
+fn cleaned(job: Job) -> Cleaned {
+  settings = Settings { tolerance: usual, snap: [], suggest_at: 3 }
+  clean(sheet_reader.parse(job.sheet), job.text, settings)
+}
+
+test "with any sheet, every character keeps its look" (seed: u64) {
+  job = jobs.job(seed)
+  known = model.house(job.sheet)
+  expect known.appearance(cleaned(job).text) == known.appearance(job.text)
 }

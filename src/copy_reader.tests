@@ -42,3 +42,10 @@ test "what can't be understood is refused, with its place" {
   expect seen(each("a<para Body>", "<para Body><para Body>", "</para>"))
     .ends_with("a line has one <para> tag, before its text, and doesn't close it")
 }
+
+test "a style's name has to match exactly" {
+  character = each("Str", "ong", "strong", "Stronger", "")
+  expect seen("<char {character}>a</char>") == "1:1: there's no character style \"{character}\""
+  paragraph = each("Head", "line", "headline", "Headlines", "")
+  expect seen("<para {paragraph}>a") == "1:1: there's no paragraph style \"{paragraph}\""
+}

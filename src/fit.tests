@@ -2,7 +2,7 @@ import ./clutter { Step, cluttered }
 import ./copy_reader
 import ./copy_writer
 import ./model
-import ./samples { house }
+import ./samples { house, house_text }
 
 // Names the best character style for the first run. Loud looks just like Strong.
 fn character_style_for(text: Str) -> Text {
@@ -74,20 +74,22 @@ test "by the model, the look is the same, the styles are the best and ties are k
   steps: List<Step>,
 ) {
   text = cluttered(steps)
-  before = model.lines(text)
-  after = model.lines(restyled(text))
+  known = model.house(house_text())
+  before = known.lines(text)
+  after = known.lines(restyled(text))
   expect after.size == before.size
   for at, line in after {
     was = before[at]
     expect line.letters.map(letter => (letter.char, letter.values))
       == was.letters.map(letter => (letter.char, letter.values))
-    expect model.paragraph_styles.all(other => was.fewest_in(line.style) <= was.fewest_in(other))
-    expect line.style == was.style or was.fewest_in(line.style) < was.fewest_in(was.style)
+    total = known.fewest_for(was, line.style)
+    expect known.paragraphs.all(other => total <= known.fewest_for(was, other.name))
+    expect line.style == was.style or total < known.fewest_for(was, was.style)
     for place, letter in line.letters {
-      needed = model.overrides(line.style, letter.style, letter.values)
+      needed = known.overrides(line.style, letter.style, letter.values)
       applied = was.letters[place].style
-      expect needed == model.fewest(line.style, letter.values)
-      expect letter.style == applied or needed < model.overrides(line.style, applied, letter.values)
+      expect needed == known.fewest(line.style, letter.values)
+      expect letter.style == applied or needed < known.overrides(line.style, applied, letter.values)
     }
   }
 }

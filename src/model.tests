@@ -1,46 +1,130 @@
-// A slow, plain model of copy in the sample sheet, written from README.md. It calls none of the
-// program's code, and only knows the spellings that clutter.tests uses.
+// A slow, plain model of valid sheets and copy, written from README.md and NOTES.md. It calls none
+// of the program's code, so it notices a slip that the program's readers and its writer share.
 
-// Font, size, weight and color. An empty one isn't set.
-pub type Values = List<Text>
+// Sizes and inks are in millionths.
+pub type Value = font(Text) | size(Int) | weight(Int) | rgb(List<Int>) | cmyk(List<Int>)
+
+// Font, size, weight and color, in that order.
+pub type Values = List<Value?>
+
+pub data Style { name: Text, values: Values }
+
+// The first character style has no name and sets nothing. It stands for text that has none.
+pub data House { colors: List<(Text, Value)>, paragraphs: List<Style>, characters: List<Style> }
 
 pub data Letter { char: Char, values: Values, style: Text }
-pub data Line { style: Text = "Body", letters: List<Letter> = [] }
+pub data Line { style: Text, letters: List<Letter> = [] }
+
+type Section { kind: Text, name: Text, entries: List<(Text, Text)> = [] }
 
 const attributes: List<Text> = ["font", "size", "weight", "color"]
-pub const paragraph_styles: List<Text> = ["Body", "Subhead", "Headline"]
-const character_styles: List<Text> = ["", "Strong", "Price"]
+const unset: Values = [none, none, none, none]
 
-fn set_by(style: Str) -> Values {
-  match style {
-    "Body" => ["Garamond", "10", "regular", "Ink"]
-    "Subhead" => ["Futura", "14", "bold", "Ink"]
-    "Headline" => ["Futura", "24", "bold", "Brand Red"]
-    "Strong" => ["", "", "bold", ""]
-    "Price" => ["", "", "bold", "Brand Red"]
-    "" => ["", "", "", ""]
-    else => panic("that style isn't in the sample sheet")
+const weights: List<Text> = [
+  "thin", "extralight", "light", "regular", "medium", "semibold", "bold", "extrabold", "black",
+]
+
+pub fn house(sheet: Str) -> House {
+  all = sections(sheet)
+  var found = House { colors: [], paragraphs: [], characters: [Style { name: "", values: unset }] }
+  for section in all.filter(section => section.kind == "colors") {
+    for (name, text) in section.entries { found.colors.push((name, found.value("color", text))) }
   }
+
+  for section in all.filter(section => section.kind != "colors") {
+    style = Style { name: section.name, values: found.inherited(section, all) }
+    if section.kind == "paragraph" {
+      found.paragraphs.push(style)
+    } else {
+      found.characters.push(style)
+    }
+  }
+
+  found
 }
 
-fn styled(paragraph: Str, character: Str) -> Values {
-  List.filled_by(4, at => if set_by(character)[at] == "" {
-    set_by(paragraph)[at]
+fn sections(sheet: Str) -> List<Section> {
+  var found = List<Section>()
+  for line in sheet.lines().filter(line => not line.starts_with("#")) {
+    if line.starts_with("[") {
+      (kind, name) = line[1..line.size - 1].cut(' ')
+      found.push(Section { kind, name: name else "" })
+    } else if line.cut('=') is (key, some(value)) {
+      found[found.size - 1].entries.push((key.trim(), value.trim()))
+    }
+  }
+
+  found
+}
+
+fn House.inherited(self, section: Section, all: [Section]) -> Values {
+  below = if section.entries.first_where(entry => entry.0 == "based on") is some(entry) {
+    parent = all.first_where(other => other.kind == section.kind and other.name == entry.1)
+      else panic("its parent is in the sheet")
+    @inherited(parent, all)
   } else {
-    set_by(character)[at]
-  })
+    unset
+  }
+
+  @with_settings(below, section.entries)
 }
 
-pub fn lines(text: Str) -> List<Line> {
+// A later setting beats an earlier one.
+fn House.with_settings(self, take values: Values, settings: [(Text, Text)]) -> Values {
+  for (name, text) in settings {
+    if attributes.find(name) is some(at) { values[at] = @value(name, text) }
+  }
+
+  values
+}
+
+pub fn House.value(self, attribute: Str, text: Str) -> Value {
+  if attribute == "font" { return :font(text) }
+  if attribute == "size" { return :size(millionths(text)) }
+  if attribute == "weight" {
+    if weights.find(text.lower_ascii()) is some(at) { return :weight(100 * (at + 1)) }
+    return :weight(text.to_int() else panic("it's a weight"))
+  }
+
+  if @colors.first_where(pair => pair.0 == text) is some(named) { return named.1 }
+  if not text.starts_with("#") {
+    return :cmyk(text[5..text.size - 1].split(',').map(ink => millionths(ink)))
+  }
+
+  pairs = List.filled_by(3, at => if text.size == 4 {
+    text[at + 1..at + 2].repeat(2)
+  } else {
+    copy text[2 * at + 1..2 * at + 3]
+  })
+
+  :rgb(pairs.map(pair => Int(pair.parse_digits(16) else panic("it's hexadecimal"))))
+}
+
+fn millionths(text: Str) -> Int {
+  (whole, fraction) = text.trim_chars(ascii_set(" %pt")).cut('.')
+  (whole + (fraction else "").pad_end(6, '0')).to_int() else panic("it's a number")
+}
+
+fn set_by(styles: [Style], name: Str) -> Values {
+  (styles.first_where(style => style.name == name) else panic("it's in the sheet")).values
+}
+
+fn House.styled(self, paragraph: Str, character: Str) -> Values {
+  below = set_by(@paragraphs, paragraph)
+  above = set_by(@characters, character)
+  List.filled_by(4, at => above[at] else below[at])
+}
+
+pub fn House.lines(self, text: Str) -> List<Line> {
   var result = List<Line>(), open = List<(Text, Text)>()
   for source in text.replace("\r\n", "\n").replace("\r", "\n").split('\n') {
-    var line = Line {}, tag: Text? = none
+    var line = Line { style: @paragraphs[0].name }, tag: Text? = none
     for char in source.chars {
       if tag is none and char == '<' {
         tag = ""
       } else if tag is none or char == '<' {
         tag = none
-        line.letters.push(letter(char, line.style, open))
+        line.letters.push(@letter(char, line.style, open))
       } else if char == '>' {
         whole = tag.take() else panic("a tag is being read")
         (name, argument) = whole.cut(' ')
@@ -60,36 +144,31 @@ pub fn lines(text: Str) -> List<Line> {
   result
 }
 
-fn letter(char: Char, paragraph: Str, open: [(Text, Text)]) -> Letter {
+fn House.letter(self, char: Char, paragraph: Str, open: [(Text, Text)]) -> Letter {
   var style = ""
   for (name, value) in open {
     if name == "char" { style = value }
   }
 
-  var values = styled(paragraph, style)
-  for (name, value) in open {
-    if attributes.find(name) is some(at) { values[at] = value }
-  }
-
-  Letter { char, values, style }
+  Letter { char, values: @with_settings(@styled(paragraph, style), open), style }
 }
 
-pub fn overrides(paragraph: Str, character: Str, values: Values) -> Int {
-  given = styled(paragraph, character)
+pub fn House.appearance(self, text: Str) -> List<List<(Char, Values)>> {
+  @lines(text).map(line => line.letters.map(each => (each.char, each.values)))
+}
+
+pub fn House.overrides(self, paragraph: Str, character: Str, values: Values) -> Int {
+  given = @styled(paragraph, character)
   [0, 1, 2, 3].count(at => given[at] != values[at])
 }
 
-pub fn fewest(paragraph: Str, values: Values) -> Int {
-  character_styles.map(style => overrides(paragraph, style, values)).min()
-    else panic("there are three")
+pub fn House.fewest(self, paragraph: Str, values: Values) -> Int {
+  @characters.map(style => @overrides(paragraph, style.name, values)).min()
+    else panic("no style is always a choice")
 }
 
-pub fn Line.fewest_in(self, paragraph: Str) -> Int {
-  var stretches = @letters.map(each => each.values)
+pub fn House.fewest_for(self, line: Line, paragraph: Str) -> Int {
+  var stretches = line.letters.map(each => each.values)
   stretches.dedup()
-  stretches.sum(values => fewest(paragraph, values))
-}
-
-pub fn appearance(text: Str) -> List<List<(Char, Values)>> {
-  lines(text).map(line => line.letters.map(each => (each.char, each.values)))
+  stretches.sum(values => @fewest(paragraph, values))
 }

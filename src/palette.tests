@@ -27,6 +27,8 @@ test respelled {
   :color, "#c8102e"             => "Brand Red"
   :color, "Sale Red"            => "Brand Red"
   :color, "#c8102f"             => "#C8102F"
+  :color, "Brand"               => none
+  :color, "brand red"           => none
   :color, "Teal"                => none
 }
 
@@ -34,4 +36,20 @@ test "a value reads back as it was written" (value: Value) {
   is_refused = value is :font(name) and not is_name(name)
   read_back = house().parse(value.attribute(), house().spell(value))
   expect if is_refused { read_back is none } else { read_back == value }
+}
+
+test "each weight's name stands for its number" {
+  (name, number) = each(
+    ("thin", 100),
+    ("extralight", 200),
+    ("light", 300),
+    ("regular", 400),
+    ("medium", 500),
+    ("semibold", 600),
+    ("bold", 700),
+    ("extrabold", 800),
+    ("black", 900),
+  )
+  expect respelled(:weight, "{number}") == name
+  expect parse_weight(name) == number
 }

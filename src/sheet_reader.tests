@@ -35,3 +35,9 @@ test refusal {
   "[colors]\nRed=red"                        => "2: expected #RRGGBB or cmyk(C, M, Y, K)"
   "[colors]\ncmyk(0,0,0,0)=#000"             => `2: "cmyk(0,0,0,0)" can't be a color's name`
 }
+
+test "a parent's name has to match exactly" {
+  name = each("Str", "ong", "strong", "Stronger", "")
+  expect refusal("[character Strong]\n[character A]\nbased on = {name}")
+    == "3: there's no character style \"{name}\""
+}

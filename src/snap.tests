@@ -1,7 +1,7 @@
 import ./clean { Cleaned }
 import ./clutter { Step, cluttered }
 import ./model
-import ./samples { house, usual }
+import ./samples { house, house_text, usual }
 
 fn snapped(text: Str, requests: List<Request>, more_styles: Str = "") -> Cleaned {
   clean.clean(house(more_styles), text, clean.Settings {
@@ -36,7 +36,8 @@ test "the report says what was changed, and a tie is left alone" {
 
 test "by the model, every near match changes and nothing else does" (steps: List<Step>) {
   text = cluttered(steps)
+  known = model.house(house_text())
   corrected = text.replace("10.2", "10").replace("#C9112E", "Brand Red")
-  expect model.appearance(snapped(text, [:everything]).text) == model.appearance(corrected)
-  expect model.appearance(snapped(text, []).text) == model.appearance(text)
+  expect known.appearance(snapped(text, [:everything]).text) == known.appearance(corrected)
+  expect known.appearance(snapped(text, []).text) == known.appearance(text)
 }

@@ -1,0 +1,121 @@
+// Makes up a valid style sheet, and cluttered copy for it, from a seed. Each job draws on only a
+// few values, so that matches and ties are common.
+import random { Rng }
+
+pub data Job { sheet: Text, text: Text }
+
+type Tag { name: Text, argument: Text }
+
+// Names start with, end with and differ only in case from one another, so that only an exact
+// comparison tells them apart.
+const style_names: List<Text> = ["Body", "Body Bold", "body", "Bo", "Bold"]
+const color_names: List<Text> = ["Red", "Red Dark", "red", "Dark"]
+const fonts: List<Text> = ["Gill", "Gill Sans", "gill", "Sans"]
+
+// These have equal values, near matches, ties, and values on both sides of the usual tolerances.
+const sizes: List<Text> = ["10", "10.0pt", "9.5", "9.75", "10.25 pt", "10.5", "10.500001", "100"]
+
+const colors: List<Text> = [
+  "#F00",
+  "#ff0000",
+  "#F80000",
+  "#F70000",
+  "#FF0400",
+  "#FF0008",
+  "#123",
+  "#112234",
+  "cmyk(0, 0, 0, 100)",
+  "CMYK(0%,0%,0%,97%)",
+  "cmyk(1.5, 0, 0, 98.5)",
+  "cmyk(0, 3.000001, 0, 100)",
+  "cmyk(0, 0, 2, 100)",
+]
+
+const weights: List<Text> = [
+  "thin", "extralight", "light", "regular", "medium", "semibold", "Bold", "extrabold", "black",
+  "100", "200", "300", "400", "500", "600", "650", "700", "800", "900", "1000",
+]
+
+const words: List<Text> = ["a", "b", "é>", " ", "<<", ""]
+const endings: List<Text> = ["\n", "\r\n", "\r"]
+
+pub fn job(seed: u64) -> Job {
+  var rng = random.new(seed)
+  named = some_of(edit rng, color_names, rng.below(4))
+  paragraphs = some_of(edit rng, style_names, 1 + rng.below(5))
+  characters = some_of(edit rng, style_names, rng.below(5))
+  choices = [
+    tags("font", some_of(edit rng, fonts, 2)),
+    tags("size", some_of(edit rng, sizes, 2)),
+    tags("weight", some_of(edit rng, weights, 2)),
+    tags("color", some_of(edit rng, colors, 2) + named.first_items(1)),
+  ]
+
+  var sections: List<Text> = ["[colors]\n"]
+  for name in named { sections[0].add("{name} = {one_of(edit rng, colors)}\n") }
+  sections += styles(edit rng, "paragraph", paragraphs, choices)
+  sections += styles(edit rng, "character", characters, choices)
+  rng.shuffle(edit sections)
+
+  strays = tags("font", some_of(edit rng, fonts, 1))
+    + tags("size", some_of(edit rng, sizes, 2))
+    + tags("weight", some_of(edit rng, weights, 2))
+    + tags("color", some_of(edit rng, colors, 3) + named)
+  openings = choices.flat_map(each => each + each) + strays + tags("char", characters + characters)
+  Job { sheet: sections.join("\n"), text: cluttered(edit rng, paragraphs, openings) }
+}
+
+// A style is only based on an earlier one, so there's no circle.
+fn styles(edit rng: Rng, kind: Str, names: [Text], choices: [List<Tag>]) -> List<Text> {
+  var sections = List<Text>()
+  for at, name in names {
+    has_parent = at > 0 and rng.below(3) > 0
+    var entries = List<Text>()
+    if has_parent { entries.push("based on = {one_of(edit rng, names[..at])}\n") }
+    for choice in choices {
+      if (kind == "paragraph" and not has_parent) or rng.below(5) < 2 {
+        setting = one_of(edit rng, choice)
+        entries.push("{setting.name} = {setting.argument}\n")
+      }
+    }
+
+    rng.shuffle(edit entries)
+    sections.push("[{kind} {name}]\n" + entries.join(""))
+  }
+
+  sections
+}
+
+fn cluttered(edit rng: Rng, paragraphs: [Text], openings: [Tag]) -> Text {
+  var text = "", open = List<Tag>()
+  for line in 0..4 {
+    if line > 0 { text.add(one_of(edit rng, endings)) }
+    if rng.below(3) > 0 { text.add("<para {one_of(edit rng, paragraphs)}>") }
+    for _ in 0..rng.below(7) {
+      if rng.below(6) < open.size {
+        text.add("</{open.remove(rng.below(open.size)).name}>")
+      } else {
+        tag = one_of(edit rng, openings)
+        text.add("<{tag.name} {tag.argument}>")
+        open.push(tag)
+      }
+
+      text.add(one_of(edit rng, words))
+    }
+  }
+
+  for tag in open { text.add("</{tag.name}>") }
+  text
+}
+
+fn tags(name: Str, arguments: [Text]) -> List<Tag> {
+  arguments.map(argument => Tag { name, argument })
+}
+
+fn one_of<T: Copy>(edit rng: Rng, items: [T]) -> T { items[rng.below(items.size)] }
+
+fn some_of(edit rng: Rng, take items: List<Text>, count: Int) -> List<Text> {
+  rng.shuffle(edit items)
+  items.truncate(count)
+  items
+}
