@@ -28,3 +28,9 @@ test "with any sheet, every character keeps its look" (seed: u64) {
   known = model.house(job.sheet)
   expect known.appearance(cleaned(job).text) == known.appearance(job.text)
 }
+
+test "with any sheet, the styles are the best, and each tie goes as NOTES.md says" (seed: u64) {
+  job = jobs.job(seed)
+  known = model.house(job.sheet)
+  expect known.lines(cleaned(job).text) == known.lines(job.text).map(line => known.restyled(line))
+}

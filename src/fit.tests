@@ -58,6 +58,13 @@ test "a tie between new paragraph styles disturbs the fewest character styles" {
   expect restyled("<para Subhead><font Garamond><size 10>a</size></font>", lead) == "<para Lead>a"
 }
 
+test "a full tie between new styles goes to the earlier in the sheet" {
+  twins = "[paragraph Zed]\nbased on = Body\nsize = 7\n[paragraph Abe]\nbased on = Zed"
+  expect restyled("<size 7>a</size>", twins) == "<para Zed>a"
+  expect restyled("a<weight bold>b</weight>", "[character Loud]\nweight = bold")
+    == "<para Body>a<char Strong>b</char>"
+}
+
 test "a stretch counts once, however many character styles it was tagged with" {
   styles = house()
   text = "<weight bold><size 9>a<char Strong>b</char>c</size></weight>"

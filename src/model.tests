@@ -172,3 +172,36 @@ pub fn House.fewest_for(self, line: Line, paragraph: Str) -> Int {
   stretches.dedup()
   stretches.sum(values => @fewest(paragraph, values))
 }
+
+// The line in the styles that it should end up with. `min_by` settles a full tie by the sheet's
+// order.
+pub fn House.restyled(self, line: Line) -> Line {
+  var runs = line.letters.map(each => (each.values, each.style))
+  runs.dedup()
+  best = @paragraphs.min_by(
+    style => (
+      @fewest_for(line, style.name),
+      style.name != line.style,
+      runs.count(((values, applied)) => @character_style(style.name, values, applied) != applied),
+    )
+  ) else panic("a sheet has a paragraph style")
+
+  letters = line.letters.map(each => Letter {
+    ..each,
+    style: @character_style(best.name, each.values, each.style),
+  })
+
+  Line { style: best.name, letters }
+}
+
+fn House.character_style(self, paragraph: Str, values: Values, applied: Str) -> Text {
+  best = @characters.min_by(
+    style => (
+      @overrides(paragraph, style.name, values),
+      style.name != applied,
+      style.values.count(value => value is not none),
+    )
+  ) else panic("no style is always a choice")
+
+  best.name
+}
