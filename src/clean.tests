@@ -34,3 +34,17 @@ test "with any sheet, the styles are the best, and each tie goes as NOTES.md say
   known = model.house(job.sheet)
   expect known.lines(cleaned(job).text) == known.lines(job.text).map(line => known.restyled(line))
 }
+
+test "with any sheet, the report counts the overrides before and after" (seed: u64) {
+  job = jobs.job(seed)
+  known = model.house(job.sheet)
+  result = cleaned(job)
+  expect result.report.lines()[0]
+    == "Overrides: {known.override_count(job.text)} before, {known.override_count(result.text)} after."
+}
+
+test "with any sheet, every near match is reported, and nothing else is" (seed: u64) {
+  job = jobs.job(seed)
+  known = model.house(job.sheet)
+  expect known.reported(cleaned(job).report) == known.findings(job.text, _ => false)
+}

@@ -205,3 +205,95 @@ fn House.character_style(self, paragraph: Str, values: Values, applied: Str) -> 
 
   best.name
 }
+
+// A stretch counts as many overrides as its most cluttered character has.
+pub fn House.override_count(self, text: Str) -> Int {
+  var total = 0
+  for line in @lines(text) {
+    var most = 0
+    for at, letter in line.letters {
+      most = max(most, @overrides(line.style, letter.style, letter.values))
+      if line.letters.get(at + 1)?.values != letter.values {
+        total += most
+        most = 0
+      }
+    }
+  }
+
+  total
+}
+
+// The house values that this is a near match to, at the usual tolerances: none, or all the nearest.
+pub fn House.nearest(self, found: Value) -> List<Value> {
+  var values = Set.of(@colors.map(pair => pair.1))
+  for style in @paragraphs + @characters { values.extend(style.values.filter_map(value => value)) }
+  if values.has(found) { return [] }
+
+  near = values.keys().filter(value => gap(found, value) is not none)
+  near.filter(value => near.all(other => (gap(found, value) else 0) <= (gap(found, other) else 0)))
+}
+
+// It's none beyond half a point, or 3% of a channel or an ink.
+fn gap(a: Value, b: Value) -> Int? {
+  (distance, limit) = match (a, b) {
+    (:size(x), :size(y)) => ((x - y).abs(), 500_000)
+    (:rgb(xs), :rgb(ys)) => (100 * widest(xs, ys), 3 * 255)
+    (:cmyk(xs), :cmyk(ys)) => (widest(xs, ys), 3_000_000)
+    else => return none
+  }
+
+  if distance <= limit { distance } else { none }
+}
+
+fn widest(xs: [Int], ys: [Int]) -> Int {
+  List.filled_by(xs.size, at => (xs[at] - ys[at]).abs()).max() else panic("a color has channels")
+}
+
+// What a line of the report says about one near match.
+pub data Finding { is_changed: Bool, nearest: Set<Value>, lines: List<Int> }
+
+// What the report should say about each near match, if those that are asked for are to be changed.
+pub fn House.findings(self, text: Str, is_asked_for: fn(Value) -> Bool) -> Map<Value, Finding> {
+  var findings = Map<Value, Finding>()
+  for index, line in @lines(text) {
+    for value in line.letters.flat_map(letter => letter.values.filter_map(each => each)) {
+      nearest = @nearest(value)
+      if nearest.is_empty() { continue }
+      is_changed = nearest.size == 1 and is_asked_for(value)
+      edit finding =
+        findings.get_or_insert(value, Finding { is_changed, nearest: Set.of(nearest), lines: [] })
+      finding.lines.push_unique(index + 1)
+    }
+  }
+
+  findings
+}
+
+// What a report does say about each near match.
+pub fn House.reported(self, report: Str) -> Map<Value, Finding> {
+  var findings = Map<Value, Finding>()
+  for line in report.lines().filter(line => line.lower_ascii().contains("changed: ")) {
+    (verdict, rest) = halves(line, ": ")
+    (attribute, sentence) = halves(rest, " ")
+    (found, outcome) = halves(sentence, " is ")
+    (nearest, places) = halves(outcome.trim_prefix("equally "), " (line")
+    values = halves(nearest, " ").1.split_text(" and ").map(text => @value(attribute, text))
+    if findings.has(@value(attribute, found)) { panic("it's reported twice") }
+    findings[@value(attribute, found)] = Finding {
+      is_changed: verdict == "Changed",
+      nearest: Set.of(values),
+      lines: line_numbers(places),
+    }
+  }
+
+  findings
+}
+
+fn line_numbers(places: Str) -> List<Int> {
+  places.split_in(ascii_set(" ,)")).filter_map(word => word.to_int())
+}
+
+fn halves(text: Str, separator: Str) -> (Str, Str) {
+  (before, some(after)) = text.cut_text(separator) else panic("the report is worded as usual")
+  (before, after)
+}

@@ -1,6 +1,7 @@
 import ./copy_reader
 import ./report
 import ./samples { house, usual }
+import ./sheet_reader
 
 fn reported(text: Str, more_styles: Str = "") -> List<Text> {
   styles = house(more_styles)
@@ -12,6 +13,23 @@ test "a near match is reported once, with each line that has it" {
   expect reported("<size 9.9>a<color #C9112E>b</color></size>\nc\n<size 9.90>d</size>") == [
     "Not changed: size 9.9 is near 10 (lines 1, 3).",
     "Not changed: color #C9112E is near Brand Red (line 1).",
+  ]
+}
+
+test "a color is a house one if it has a name, or if any style sets it" {
+  sheet = each(
+    "[colors]\nTeal = #008080",
+    "[paragraph A]\nbased on = Body\ncolor = #008080",
+    "[character A]\ncolor = #008080",
+  )
+  styles =
+    sheet_reader.parse("[paragraph Body]\nfont = F\nsize = 10\nweight = 400\ncolor = #000\n{sheet}")
+  expect find(styles, copy_reader.parse(styles, "<color #008081>a</color>"), usual) == [
+    NearMatch {
+      found: :color(:rgb(0, 128, 129)),
+      nearest: [:color(:rgb(0, 128, 128))],
+      lines: [1],
+    },
   ]
 }
 
