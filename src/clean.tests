@@ -18,8 +18,8 @@ test "damaged copy is cleaned or refused" (position: u16, new_byte: u8?) {
   })
 }
 
-fn cleaned(job: Job) -> Cleaned {
-  settings = Settings { tolerance: usual, snap: [], suggest_at: 3 }
+fn cleaned(job: Job, requests: List<Request> = []) -> Cleaned {
+  settings = Settings { tolerance: usual, snap: requests, suggest_at: 3 }
   clean(sheet_reader.parse(job.sheet), job.text, settings)
 }
 
@@ -39,12 +39,41 @@ test "with any sheet, the report counts the overrides before and after" (seed: u
   job = jobs.job(seed)
   known = model.house(job.sheet)
   result = cleaned(job)
-  expect result.report.lines()[0]
-    == "Overrides: {known.override_count(job.text)} before, {known.override_count(result.text)} after."
+  expect result.report.lines()[0] == known.summary(job.text, result.text)
 }
 
 test "with any sheet, every near match is reported, and nothing else is" (seed: u64) {
   job = jobs.job(seed)
   known = model.house(job.sheet)
   expect known.reported(cleaned(job).report) == known.findings(job.text, _ => false)
+}
+
+// The last two are what --snap reads from a value in the report.
+table Wish  | word: Str | attribute: Str? {
+  all       | "all"     | none
+  sizes     | "sizes"   | none
+  colors    | "colors"  | none
+  one_size  | "9.75"    | "size"
+  one_color | "#F80000" | "color"
+}
+
+fn Wish.covers(self, known: model.House, value: model.Value) -> Bool {
+  if @attribute is some(attribute) { return value == known.value(attribute, @word) }
+  self == :all or (self == :sizes) == (value is :size(_))
+}
+
+test "with any sheet, --snap is like correcting just those values by hand" (
+  seed: u64,
+  first: Wish,
+  second: Wish,
+) {
+  job = jobs.job(seed)
+  known = model.house(job.sheet)
+  result = cleaned(job, [first, second].filter_map(wish => Request.read(wish.word)))
+  findings =
+    known.findings(job.text, value => first.covers(known, value) or second.covers(known, value))
+  expect known.reported(result.report) == findings
+  expect known.lines(result.text)
+    == known.lines(job.text).map(line => known.restyled(line.corrected(findings)))
+  expect result.report.lines()[0] == known.summary(job.text, result.text)
 }

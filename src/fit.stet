@@ -51,6 +51,8 @@ fn best_paragraph_style(house: Sheet, paragraph: Paragraph) -> ParagraphStyleId 
   claim result == paragraph.style
     or total_cost(house, result, paragraph) < total_cost(house, paragraph.style, paragraph)
 
+  // Snapping can leave two runs alike, and they mustn't count twice in a tie.
+  joined = paragraph.joined()
   var best = paragraph.style, fewest = total_cost(house, paragraph.style, paragraph)
   for id: ParagraphStyleId, _ in house.paragraph_styles {
     invariant fewest == total_cost(house, best, paragraph)
@@ -58,7 +60,7 @@ fn best_paragraph_style(house: Sheet, paragraph: Paragraph) -> ParagraphStyleId 
     needed = total_cost(house, id, paragraph)
     wins_tie = needed == fewest
       and best != paragraph.style
-      and upheaval(house, id, paragraph) < upheaval(house, best, paragraph)
+      and upheaval(house, id, joined) < upheaval(house, best, joined)
     if needed < fewest or wins_tie {
       best = id
       fewest = needed

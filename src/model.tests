@@ -223,6 +223,10 @@ pub fn House.override_count(self, text: Str) -> Int {
   total
 }
 
+pub fn House.summary(self, before: Str, after: Str) -> Text {
+  "Overrides: {@override_count(before)} before, {@override_count(after)} after."
+}
+
 // The house values that this is a near match to, at the usual tolerances: none, or all the nearest.
 pub fn House.nearest(self, found: Value) -> List<Value> {
   var values = Set.of(@colors.map(pair => pair.1))
@@ -267,6 +271,18 @@ pub fn House.findings(self, text: Str, is_asked_for: fn(Value) -> Bool) -> Map<V
   }
 
   findings
+}
+
+pub fn Line.corrected(take self, findings: Map<Value, Finding>) -> Line {
+  for edit letter in @letters {
+    for found, finding in findings {
+      if finding.is_changed and letter.values.find(found) is some(at) {
+        letter.values[at] = finding.nearest.keys()[0]
+      }
+    }
+  }
+
+  self
 }
 
 // What a report does say about each near match.

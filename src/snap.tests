@@ -41,3 +41,18 @@ test "by the model, every near match changes and nothing else does" (steps: List
   expect known.appearance(snapped(text, [:everything]).text) == known.appearance(corrected)
   expect known.appearance(snapped(text, []).text) == known.appearance(text)
 }
+
+test "a size that was snapped away has no say in a tie between styles" {
+  styles = """
+    [paragraph Small]
+    based on = Body
+    size = 7
+    [paragraph Small Bold]
+    based on = Small
+    weight = bold
+    [character Plain]
+    weight = regular
+    """
+  text = "<size 7>a<weight bold>b<size {each("7", "7.1")}>c</size></weight></size>"
+  expect snapped(text, [:sizes], styles).text == "<para Small>a<char Strong>bc</char>"
+}
