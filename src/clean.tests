@@ -77,3 +77,24 @@ test "with any sheet, --snap is like correcting just those values by hand" (
     == known.lines(job.text).map(line => known.restyled(line.corrected(findings)))
   expect result.report.lines()[0] == known.summary(job.text, result.text)
 }
+
+test "with any sheet, a suggestion recurs where it says, and saves an override for each use" (
+  seed: u64,
+) {
+  once = jobs.job(seed)
+  job = Job { ..once, text: "{once.text}\n{once.text}" }
+  result = cleaned(job)
+  left = model.house(job.sheet).override_count(result.text)
+  for advice in model.advice(result.report) {
+    expect advice.uses >= 3
+    grown = Job { ..job, sheet: job.sheet + advice.section }
+    known = model.house(grown.sheet)
+    expect known.override_count(cleaned(grown).text) <= left - advice.uses
+
+    // The new style would fit the lines that are listed better than their own styles do.
+    lines = known.lines(result.text)
+    listed = advice.lines.map(number => lines[number - 1])
+    expect listed.all(line => known.uses_for(advice, line) > 0)
+    expect listed.sum(line => known.uses_for(advice, line)) >= advice.uses
+  }
+}

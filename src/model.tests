@@ -305,6 +305,38 @@ pub fn House.reported(self, report: Str) -> Map<Value, Finding> {
   findings
 }
 
+// A style that a report suggests. `section` is what would be pasted into the sheet.
+pub data Advice { section: Text, name: Text, is_paragraph: Bool, uses: Int, lines: List<Int> }
+
+pub fn advice(report: Str) -> List<Advice> {
+  report.split_text("\n\n").filter(part => part.starts_with("# For ")).map(part => {
+    (count, rest) = halves(part.trim_prefix("# For "), " ")
+    Advice {
+      section: "\n{part}\n",
+      name: sections(part)[0].name,
+      is_paragraph: sections(part)[0].kind == "paragraph",
+      uses: count.to_int() else panic("it's a number"),
+      lines: line_numbers(halves(rest, ")").0),
+    }
+  })
+}
+
+// How many times the line could use the suggested style to save an override. The sheet has to have
+// it.
+pub fn House.uses_for(self, suggested: Advice, line: Line) -> Int {
+  var stretches = copy line.letters
+  stretches.dedup_by(each => each.values)
+  needed = stretches.map(each => @overrides(line.style, each.style, each.values))
+  if suggested.is_paragraph {
+    total = stretches.sum(each => @overrides(suggested.name, each.style, each.values))
+    return if total < needed.sum() { 1 } else { 0 }
+  }
+
+  List
+    .filled_by(needed.size, at => at)
+    .count(at => @overrides(line.style, suggested.name, stretches[at].values) < needed[at])
+}
+
 fn line_numbers(places: Str) -> List<Int> {
   places.split_in(ascii_set(" ,)")).filter_map(word => word.to_int())
 }
