@@ -20,6 +20,15 @@ pub fn Value.attribute(self) -> Attribute {
 // All that there is to a character's appearance.
 pub data Look { font: Text, size: TypeSize, weight: Weight, color: Color }
 
+pub spec fn Look.get(self, attribute: Attribute) -> Value {
+  match attribute {
+    :font => :font(@font)
+    :size => :size(@size)
+    :weight => :weight(@weight)
+    :color => :color(@color)
+  }
+}
+
 // What a style or some manual tags set. An attribute that's none shows through from below.
 pub data Formatting {
   font: Text? = none,
@@ -29,6 +38,8 @@ pub data Formatting {
 }
 
 pub fn Formatting.get(self, attribute: Attribute) -> Value? {
+  claim if result is some(value) { value.attribute() == attribute }
+
   match attribute {
     :font => :font(try @font)
     :size => :size(try @size)
@@ -38,6 +49,11 @@ pub fn Formatting.get(self, attribute: Attribute) -> Value? {
 }
 
 pub fn Formatting.set(edit self, value: Value) {
+  claim every attribute: Attribute {
+    @get(attribute)
+      == if attribute == value.attribute() { value } else { (old self).get(attribute) }
+  }
+
   match value {
     :font(font) => @font = font
     :size(size) => @size = size
@@ -51,6 +67,8 @@ pub fn Formatting.values(self) -> List<Value> {
 }
 
 pub fn Formatting.count(self) -> Int {
+  claim result == Attribute.all.count(attribute => @get(attribute) is not none)
+
   one_if(@font is not none)
     + one_if(@size is not none)
     + one_if(@weight is not none)
@@ -73,16 +91,31 @@ pub fn Formatting.inheriting(self, parent: Formatting) -> Formatting {
 
 // Returns none unless every attribute is set.
 pub fn Formatting.to_look(self) -> Look? {
+  claim (result is not none) == (@count() == 4)
+  claim if result is some(complete) {
+    every attribute: Attribute { @get(attribute) == complete.get(attribute) }
+  }
+
   Look { font: try @font, size: try @size, weight: try @weight, color: try @color }
 }
 
 pub fn Look.formatted(self, formatting: Formatting) -> Look {
+  // What's set wins, and the rest shows through.
+  claim every attribute: Attribute {
+    result.get(attribute) == (formatting.get(attribute) else @get(attribute))
+  }
+
   Look {
     font: formatting.font else @font,
     size: formatting.size else @size,
     weight: formatting.weight else @weight,
     color: formatting.color else @color,
   }
+}
+
+// In how many attributes two looks differ.
+pub spec fn Look.differences(self, other: Look) -> Int {
+  Attribute.all.count(attribute => @get(attribute) != other.get(attribute))
 }
 
 // The manual formatting that turns this look into the wanted one.
@@ -92,6 +125,8 @@ pub fn Look.overrides_for(self, wanted: Look) -> Formatting {
   claim every other: Formatting {
     if @formatted(other) == wanted { result.count() <= other.count() }
   }
+
+  claim result.count() == @differences(wanted)
 
   Formatting {
     font: if @font == wanted.font { none } else { wanted.font },

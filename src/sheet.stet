@@ -1,5 +1,5 @@
 // The house style sheet, with its inheritance already worked out.
-import ./look { Formatting, Look }
+import ./look { Attribute, Formatting, Look }
 import ./palette { Palette }
 
 pub data ParagraphStyle { name: Text, look: Look }
@@ -18,6 +18,9 @@ pub data Sheet {
 pub fn Sheet.default_style(self) -> ParagraphStyleId { ParagraphStyleId.at(@paragraph_styles, 0) }
 
 pub fn Sheet.find_paragraph_style(self, name: Str) -> ParagraphStyleId? {
+  claim (result is not none) == @paragraph_styles.any(style => style.name == name)
+  claim if result is some(id) { @paragraph_styles[id].name == name }
+
   ParagraphStyleId.at(
     @paragraph_styles,
     try @paragraph_styles.find_where(style => style.name == name),
@@ -25,6 +28,9 @@ pub fn Sheet.find_paragraph_style(self, name: Str) -> ParagraphStyleId? {
 }
 
 pub fn Sheet.find_character_style(self, name: Str) -> CharacterStyleId? {
+  claim (result is not none) == @character_styles.any(style => style.name == name)
+  claim if result is some(id) { @character_styles[id].name == name }
+
   CharacterStyleId.at(
     @character_styles,
     try @character_styles.find_where(style => style.name == name),
@@ -37,6 +43,12 @@ pub fn Sheet.set_by(self, character: CharacterStyleId?) -> Formatting {
 
 // How text looks in these styles, with no overrides.
 pub fn Sheet.look(self, paragraph: ParagraphStyleId, character: CharacterStyleId?) -> Look {
+  // The character style beats the paragraph style, in just the attributes that it sets.
+  claim every attribute: Attribute {
+    set = if character is some(id) { @character_styles[id].formatting.get(attribute) } else { none }
+    result.get(attribute) == (set else @paragraph_styles[paragraph].look.get(attribute))
+  }
+
   plain = @paragraph_styles[paragraph].look
   if character is some(id) { plain.formatted(@character_styles[id].formatting) } else { plain }
 }

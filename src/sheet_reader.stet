@@ -96,6 +96,17 @@ fn read_styles(sections: [Section], colors: Palette) -> List<Formatting> {
 }
 
 fn read_style(section: Section, peers: [Section], colors: Palette) -> inheritance.Style {
+  // A style is based on the one with exactly the name that it gives, and otherwise on none.
+  claim if succeeds {
+    if result.parent is some(parent) {
+      parent < peers.size and any entry in section.entries {
+        entry.key == based_on and entry.value == peers[parent].name
+      }
+    } else {
+      every entry in section.entries { entry.key != based_on }
+    }
+  }
+
   var style = inheritance.Style { own: Formatting {}, parent: none }
   for entry in section.entries {
     if entry.key == based_on {
