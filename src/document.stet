@@ -21,17 +21,61 @@ pub data Paragraph { style: ParagraphStyleId, runs: List<Run>, ending: Ending }
 // The last paragraph, which may be empty, is the only one that ends with :end_of_copy.
 pub data Document { has_byte_order_mark: Bool, paragraphs: List<Paragraph> }
 
-// Each byte of text, with its look.
-pub spec fn appearance(runs: [Run]) -> [(u8, Look)] {
+// One byte of text, with its look and its character style.
+pub spec data Letter { byte: u8, look: Look, style: CharacterStyleId? }
+
+// Claims are about letters, so that it doesn't matter how the text is split into runs.
+pub spec fn letters(runs: [Run]) -> [Letter] {
   last = runs.last() else return []
-  appearance(runs[..runs.size - 1]) + painted(last.text, last.look)
+  letters(runs[..runs.size - 1]) + painted(last)
 }
 
-spec fn painted(text: [u8], paint: Look) -> [(u8, Look)] { text.map(byte => (byte, paint)) }
+spec fn painted(run: Run) -> [Letter] {
+  run.text.bytes.map(byte => Letter { byte, look: run.look, style: run.style })
+}
+
+// The look of each stretch, which is all the neighboring characters that look the same.
+pub spec fn stretch_looks(runs: [Run]) -> [Look] { runs.map(run => run.look).deduped() }
+
+proof fn one_more(runs: [Run], run: Run) {
+  claim stretch_looks(runs + [run])
+    == if stretch_looks(runs).last() == run.look {
+      stretch_looks(runs)
+    } else {
+      stretch_looks(runs) + [run.look]
+    }
+}
+
+// The text is the same, and each letter before and after keeps the rule.
+pub spec fn each_letter(before: [Run], after: [Run], rule: fn(Letter, Letter) -> Bool) -> Bool {
+  letters(after).size == letters(before).size and every at, letter in letters(after) {
+    letter.byte == letters(before)[at].byte and rule(letters(before)[at], letter)
+  }
+}
+
+// What's done to each run is done to each of its letters.
+pub proof fn run_by_run(before: [Run], after: [Run], rule: fn(Letter, Letter) -> Bool) {
+  require after.size == before.size
+  require every at, run in after {
+    run.text == before[at].text and every byte: u8 {
+      rule(
+        Letter { byte, look: before[at].look, style: before[at].style },
+        Letter { byte, look: run.look, style: run.style },
+      )
+    }
+  }
+
+  claim each_letter(before, after, rule)
+
+  if before.size > 0 {
+    run_by_run(before[..before.size - 1], after[..after.size - 1], rule)
+  }
+}
 
 // Adds a run, or extends the last one if nothing sets them apart.
 pub fn add_run(edit runs: List<Run>, take run: Run) {
-  claim appearance(runs) == appearance(old runs) + painted(old run.text, old run.look)
+  claim letters(runs) == letters(old runs) + painted(old run)
+  claim stretch_looks(runs) == stretch_looks(old runs + [old run])
 
   if edit runs.last() is some(last) and last.look == run.look and last.style == run.style {
     last.text.add(run.text)
@@ -42,18 +86,36 @@ pub fn add_run(edit runs: List<Run>, take run: Run) {
 
 // Joins the runs that a change has left alike.
 pub fn Paragraph.joined(self) -> Paragraph {
-  claim appearance(result.runs) == appearance(@runs) and result.ending == @ending
+  claim letters(result.runs) == letters(@runs)
+    and stretch_looks(result.runs) == stretch_looks(@runs)
+  claim result.style == @style and result.ending == @ending
 
   var runs = List<Run>()
-  for run in @runs { add_run(edit runs, run) }
+  for at, run in @runs {
+    invariant stretch_looks(runs) == stretch_looks(@runs[..at])
+
+    proof one_more(runs, run)
+    proof one_more(@runs[..at], run)
+    prove @runs[..at + 1] == @runs[..at] + [run]
+    add_run(edit runs, run)
+  }
 
   Paragraph { style: @style, runs, ending: @ending }
 }
 
-// The first run of each stretch, which is all the neighboring characters that look the same.
-// Overrides are counted by stretch, so that the count doesn't depend on how the copy was tagged.
+// The first run of each stretch. Overrides are counted by stretch, so that the count doesn't depend
+// on how the copy was tagged.
 pub fn Paragraph.stretches(self) -> List<Run> {
-  @runs.chunks_by(run => run.look).map(runs => runs[0])
+  claim result.map(run => run.look) == stretch_looks(@runs)
+
+  var firsts = List<Run>()
+  for at, run in @runs {
+    invariant firsts.map(first => first.look) == stretch_looks(@runs[..at])
+
+    if firsts.is_empty() or firsts[firsts.size - 1].look != run.look { firsts.push(run) }
+  }
+
+  firsts
 }
 
 // The manual formatting that a run needs on top of its styles.

@@ -1,14 +1,14 @@
 // Picks the named styles that need the fewest overrides.
 import ./document { Document, Paragraph, Run }
+import ./fit_rules
 import ./look { Look }
 import ./sheet { CharacterStyleId, ParagraphStyleId, Sheet }
 
 pub fn restyle_all(house: Sheet, original: Document) -> Document {
-  // Every character stays where it was, and looks as it did.
+  claim result.has_byte_order_mark == original.has_byte_order_mark
   claim result.paragraphs.size == original.paragraphs.size
   claim every at, paragraph in original.paragraphs {
-    document.appearance(result.paragraphs[at].runs) == document.appearance(paragraph.runs)
-      and result.paragraphs[at].ending == paragraph.ending
+    fit_rules.is_restyled(house, paragraph, result.paragraphs[at])
   }
 
   paragraphs = original.paragraphs.map(paragraph => restyle(house, paragraph).joined())
@@ -23,7 +23,7 @@ fn restyle(house: Sheet, paragraph: Paragraph) -> Paragraph {
     result.runs[at].text == run.text and result.runs[at].look == run.look
   }
 
-  claim document.appearance(result.runs) == document.appearance(paragraph.runs)
+  claim fit_rules.is_restyled(house, paragraph, result)
 
   claim result.style == best_paragraph_style(house, paragraph)
   claim every at, run in paragraph.runs {
@@ -36,10 +36,18 @@ fn restyle(house: Sheet, paragraph: Paragraph) -> Paragraph {
     style: best_character_style(house, style, run.look, run.style),
   })
 
+  proof document.run_by_run(
+    paragraph.runs,
+    runs,
+    (was, now) => now.look == was.look and fit_rules.is_well_styled(house, style, was.style, now),
+  )
+  prove runs.map(run => run.look) == paragraph.runs.map(run => run.look)
   Paragraph { style, runs, ending: paragraph.ending }
 }
 
 fn best_paragraph_style(house: Sheet, paragraph: Paragraph) -> ParagraphStyleId {
+  claim fit_rules.has_best_style(house, paragraph.style, Paragraph { ..paragraph, style: result })
+
   // No choice needs fewer overrides.
   claim every other: ParagraphStyleId {
     if Int(other) < house.paragraph_styles.size {
@@ -73,6 +81,8 @@ fn best_paragraph_style(house: Sheet, paragraph: Paragraph) -> ParagraphStyleId 
 // How many overrides the paragraph needs in this style, if each stretch has its best character
 // style.
 fn total_cost(house: Sheet, style: ParagraphStyleId, paragraph: Paragraph) -> Int {
+  claim result == fit_rules.total(house, style, document.stretch_looks(paragraph.runs))
+
   paragraph.stretches().sum(run => {
     cost(house, style, best_character_style(house, style, run.look, run.style), run.look)
   })
@@ -91,6 +101,8 @@ fn cost(
   character: CharacterStyleId?,
   wanted: Look,
 ) -> Int {
+  claim result == fit_rules.needed(house, paragraph, character, wanted)
+
   house.look(paragraph, character).overrides_for(wanted).count()
 }
 
@@ -107,6 +119,8 @@ fn best_character_style(
   applied: CharacterStyleId?,
 ) -> CharacterStyleId? {
   // No choice needs fewer overrides.
+  claim fit_rules.needed(house, paragraph, result, wanted)
+    == fit_rules.fewest(house, paragraph, wanted)
   claim cost(house, paragraph, result, wanted) <= cost(house, paragraph, none, wanted)
   claim every other: CharacterStyleId {
     if Int(other) < house.character_styles.size {
@@ -121,6 +135,11 @@ fn best_character_style(
   var best: CharacterStyleId? = none, fewest = cost(house, paragraph, none, wanted)
   for id: CharacterStyleId, _ in house.character_styles {
     invariant fewest == cost(house, paragraph, best, wanted)
+    invariant fewest == fit_rules.fewest_among(
+      house.character_styles[..Int(id)],
+      house.paragraph_styles[paragraph].look,
+      wanted,
+    )
     invariant fewest <= cost(house, paragraph, none, wanted)
     invariant every other: CharacterStyleId {
       if Int(other) < Int(id) { fewest <= cost(house, paragraph, other, wanted) }

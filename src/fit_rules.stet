@@ -1,0 +1,103 @@
+// What it means for styles to fit best. Only claims use this, and it calls none of the code that
+// picks the styles.
+import ./document { Letter, Paragraph }
+import ./look { Look }
+import ./sheet { CharacterStyle, CharacterStyleId, ParagraphStyleId, Sheet }
+
+// There are only four attributes, so a style that isn't in the sheet fits worse than any that is.
+const no_fit = 5
+
+// One override for each attribute that the styles get wrong.
+pub spec fn needed(
+  house: Sheet,
+  paragraph: ParagraphStyleId,
+  character: CharacterStyleId?,
+  wanted: Look,
+) -> Int {
+  below = house.paragraph_styles.get(Int(paragraph)) else return no_fit
+  id = character else return below.look.differences(wanted)
+  above = house.character_styles.get(Int(id)) else return no_fit
+  below.look.formatted(above.formatting).differences(wanted)
+}
+
+// How many overrides a look needs with its best character style, or with none.
+pub spec fn fewest(house: Sheet, paragraph: ParagraphStyleId, wanted: Look) -> Int {
+  claim every character: CharacterStyleId? { result <= needed(house, paragraph, character, wanted) }
+
+  below = house.paragraph_styles.get(Int(paragraph)) else return no_fit
+  fewest_among(house.character_styles, below.look, wanted)
+}
+
+pub spec fn fewest_among(styles: [CharacterStyle], below: Look, wanted: Look) -> Int {
+  claim 0 <= result <= below.differences(wanted)
+  claim every style in styles {
+    result <= below.formatted(style.formatting).differences(wanted)
+  }
+
+  last = styles.last() else return below.differences(wanted)
+  min(
+    fewest_among(styles[..styles.size - 1], below, wanted),
+    below.formatted(last.formatting).differences(wanted),
+  )
+}
+
+// How many overrides the stretches need in this paragraph style, if each has its best character
+// style.
+pub spec fn total(house: Sheet, paragraph: ParagraphStyleId, stretches: [Look]) -> Int {
+  stretches.sum(wanted => fewest(house, paragraph, wanted))
+}
+
+// No paragraph style would need fewer overrides, and the applied one only gives way to one that's
+// strictly better.
+pub spec fn has_best_style(house: Sheet, applied: ParagraphStyleId, paragraph: Paragraph) -> Bool {
+  stretches = document.stretch_looks(paragraph.runs)
+  chosen = total(house, paragraph.style, stretches)
+  (paragraph.style == applied or chosen < total(house, applied, stretches))
+    and every other: ParagraphStyleId {
+      if Int(other) < house.paragraph_styles.size { chosen <= total(house, other, stretches) }
+    }
+}
+
+// The same goes for a letter's character style, under the paragraph style that was chosen.
+pub spec fn is_well_styled(
+  house: Sheet,
+  paragraph: ParagraphStyleId,
+  applied: CharacterStyleId?,
+  letter: Letter,
+) -> Bool {
+  chosen = needed(house, paragraph, letter.style, letter.look)
+  chosen == fewest(house, paragraph, letter.look)
+    and (letter.style == applied or chosen < needed(house, paragraph, applied, letter.look))
+}
+
+// Every character stays where it was, looks as it did, and is in the best styles.
+pub spec fn is_restyled(house: Sheet, before: Paragraph, after: Paragraph) -> Bool {
+  after.ending == before.ending
+    and has_best_style(house, before.style, after)
+    and document.each_letter(
+      before.runs,
+      after.runs,
+      (was, now) => now.look == was.look and is_well_styled(house, after.style, was.style, now),
+    )
+}
+
+// Nobody could do better by hand, with any paragraph style and any character style for each
+// stretch.
+pub proof fn no_choice_is_better(
+  house: Sheet,
+  applied: ParagraphStyleId,
+  paragraph: Paragraph,
+  other: ParagraphStyleId,
+  choices: [(Look, CharacterStyleId?)],
+) {
+  require has_best_style(house, applied, paragraph), Int(other) < house.paragraph_styles.size
+  require choices.map(choice => choice.0) == document.stretch_looks(paragraph.runs)
+
+  claim total(house, paragraph.style, document.stretch_looks(paragraph.runs))
+    <= choices.sum(((wanted, character)) => needed(house, other, character, wanted))
+
+  prove every n in 0..=choices.size {
+    total(house, other, choices[..n].map(choice => choice.0))
+      <= choices[..n].sum(((wanted, character)) => needed(house, other, character, wanted))
+  }
+}
