@@ -46,6 +46,10 @@ pub fn Color.spelling(self) -> Text {
 // The largest difference in any one channel, as a percentage of its range. It's none between an RGB
 // and a CMYK color.
 pub fn Color.distance(self, other: Color) -> Percentage? {
+  claim every limit: Percentage {
+    (result is some(distance) and distance <= limit) == @is_within(other, limit)
+  }
+
   match (self, other) {
     (:rgb(r1, g1, b1), :rgb(r2, g2, b2)) => {
       steps = max((Int(r1) - r2).abs(), max((Int(g1) - g2).abs(), (Int(b1) - b2).abs()))
@@ -57,6 +61,28 @@ pub fn Color.distance(self, other: Color) -> Percentage? {
       max(max(gap(c1, c2), gap(m1, m2)), max(gap(y1, y2), gap(k1, k2)))
     }
     else => none
+  }
+}
+
+// They're of one kind, and no channel or ink differs by more than the limit.
+pub spec fn Color.is_within(self, other: Color, limit: Percentage) -> Bool {
+  match (self, other) {
+    (:rgb(r1, g1, b1), :rgb(r2, g2, b2)) => every steps in [
+      Int(r1) - r2,
+      Int(g1) - g2,
+      Int(b1) - b2,
+    ] {
+      steps.abs() * 100 * 1_000_000 <= limit.units * 255
+    }
+    (:cmyk(c1, m1, y1, k1), :cmyk(c2, m2, y2, k2)) => every (a, b) in [
+      (c1, c2),
+      (m1, m2),
+      (y1, y2),
+      (k1, k2),
+    ] {
+      (a.units - b.units).abs() <= limit.units
+    }
+    else => false
   }
 }
 

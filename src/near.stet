@@ -1,8 +1,8 @@
 // Finds the sizes and colors that are nearly, but not exactly, house ones.
-import ./color { Percentage }
-import ./document { Document }
+import ./color { Color, Percentage }
+import ./document { Document, Paragraph, Run }
 import ./look { Points, Value }
-import ./sheet { Sheet }
+import ./sheet { CharacterStyle, ParagraphStyle, Sheet }
 
 // How far from a house value a near match can be. The limit itself counts as near.
 pub data Tolerance { size: Points, color: Percentage }
@@ -11,15 +11,58 @@ pub data Tolerance { size: Points, color: Percentage }
 pub data NearMatch { found: Value, nearest: List<Value>, lines: List<Int> }
 
 // The named colors, and every size and color that a style sets.
+pub spec fn is_house_value(house: Sheet, value: Value) -> Bool {
+  is_named(house.palette.colors.values(), value)
+    or is_in_paragraph_style(house.paragraph_styles, value)
+    or is_in_character_style(house.character_styles, value)
+}
+
+spec fn is_named(colors: [Color], value: Value) -> Bool {
+  value is :color(shade) and colors.has(shade)
+}
+
+spec fn is_in_paragraph_style(styles: [ParagraphStyle], value: Value) -> Bool {
+  any style in styles {
+    value == :size(style.look.size) or value == :color(style.look.color)
+  }
+}
+
+spec fn is_in_character_style(styles: [CharacterStyle], value: Value) -> Bool {
+  any style in styles {
+    (value is :size(size) and style.formatting.size == size)
+      or (value is :color(shade) and style.formatting.color == shade)
+  }
+}
+
 pub fn house_values(house: Sheet) -> List<Value> {
+  claim every value: Value { result.has(value) == is_house_value(house, value) }
+
   var values = Set<Value>()
-  for _, named in house.palette.colors { values.add(:color(named)) }
-  for style in house.paragraph_styles {
+  colors = house.palette.colors.values()
+  for at, named in colors {
+    invariant every value: Value { values.has(value) == is_named(colors[..at], value) }
+
+    values.add(:color(named))
+  }
+
+  for at, style in house.paragraph_styles {
+    invariant every value: Value {
+      values.has(value)
+        == (is_named(colors, value) or is_in_paragraph_style(house.paragraph_styles[..at], value))
+    }
+
     values.add(:size(style.look.size))
     values.add(:color(style.look.color))
   }
 
-  for style in house.character_styles {
+  for at, style in house.character_styles {
+    invariant every value: Value {
+      values.has(value)
+        == (is_named(colors, value)
+          or is_in_paragraph_style(house.paragraph_styles, value)
+          or is_in_character_style(house.character_styles[..at], value))
+    }
+
     if style.formatting.size is some(size) { values.add(:size(size)) }
     if style.formatting.color is some(shade) { values.add(:color(shade)) }
   }
@@ -30,6 +73,19 @@ pub fn house_values(house: Sheet) -> List<Value> {
 // How far apart two sizes or two colors are, in millionths of a point or of a percent. It's none
 // beyond the tolerance.
 pub fn Tolerance.distance(self, a: Value, b: Value) -> Int? {
+  claim match (a, b) {
+    (:size(first), :size(second)) => {
+      apart = max(first.units, second.units) - min(first.units, second.units)
+      if apart <= @size.units { result == apart } else { result is none }
+    }
+    (:color(first), :color(second)) => if first.is_within(second, @color) {
+      result == first.distance(second)?.units and result is not none
+    } else {
+      result is none
+    }
+    else => result is none
+  }
+
   (distance, limit) = match (a, b) {
     (:size(first), :size(second)) => ((first - second).abs().units, @size.units)
     (:color(first), :color(second)) => ((try first.distance(second)).units, @color.units)
@@ -47,6 +103,10 @@ pub fn nearest(found: Value, house: [Value], tolerance: Tolerance) -> List<Value
     house.has(value) and is_nearest(value, found, house, tolerance)
   }
 
+  claim every value in house {
+    if not house.has(found) and is_nearest(value, found, house, tolerance) { result.has(value) }
+  }
+
   if house.has(found) { return [] }
   least = house.filter_map(value => tolerance.distance(found, value)).min() else return []
   house.filter(value => tolerance.distance(found, value) == least)
@@ -59,20 +119,104 @@ pub spec fn is_nearest(value: Value, found: Value, house: [Value], tolerance: To
   }
 }
 
+// It isn't a house value, but is within the tolerance of one.
+pub spec fn is_near_match(found: Value, house: Sheet, tolerance: Tolerance) -> Bool {
+  not is_house_value(house, found) and any value: Value {
+    is_house_value(house, value) and tolerance.distance(found, value) is not none
+  }
+}
+
+// Some text on this line, counting from 1, has that size or color.
+pub spec fn is_on_line(value: Value, paragraphs: [Paragraph], line: Int) -> Bool {
+  1 <= line <= paragraphs.size and shows(paragraphs[line - 1].runs, value)
+}
+
+spec fn shows(runs: [Run], value: Value) -> Bool {
+  any run in runs {
+    value == :size(run.look.size) or value == :color(run.look.color)
+  }
+}
+
+// Every near match is listed with each line that has it, and nothing else is listed.
+pub spec fn lists_near_matches(
+  misses: [NearMatch],
+  house: Sheet,
+  original: Document,
+  tolerance: Tolerance,
+) -> Bool {
+  every value: Value {
+    every line: Int {
+      (any miss in misses { miss.found == value and miss.lines.has(line) })
+        == (is_near_match(value, house, tolerance) and is_on_line(value, original.paragraphs, line))
+    }
+  }
+}
+
 // Lists each near match once, in the order that they first appear.
 pub fn find(house: Sheet, original: Document, tolerance: Tolerance) -> List<NearMatch> {
-  var lines_by_value = Map<Value, List<Int>>()
-  for index, paragraph in original.paragraphs {
-    for run in paragraph.runs {
-      for value in [Value.size(run.look.size), :color(run.look.color)] {
-        edit lines = lines_by_value.get_or_insert(value, [])
-        if lines.last() != index + 1 { lines.push(index + 1) }
-      }
+  claim lists_near_matches(result, house, original, tolerance)
+
+  values = house_values(house)
+  lines_by_value(original.paragraphs)
+    .map((found, lines) => NearMatch { found, nearest: nearest(found, values, tolerance), lines })
+    .filter(candidate => not candidate.nearest.is_empty())
+}
+
+// The lines that each size and color is on.
+fn lines_by_value(paragraphs: [Paragraph]) -> Map<Value, List<Int>> {
+  claim every value: Value {
+    every line: Int {
+      is_noted(result, value, line) == is_on_line(value, paragraphs, line)
     }
   }
 
-  values = house_values(house)
-  lines_by_value
-    .map((found, lines) => NearMatch { found, nearest: nearest(found, values, tolerance), lines })
-    .filter(candidate => not candidate.nearest.is_empty())
+  var found = Map<Value, List<Int>>()
+  for index, paragraph in paragraphs {
+    invariant every value: Value {
+      every line: Int {
+        is_noted(found, value, line) == (line <= index and is_on_line(value, paragraphs, line))
+      }
+    }
+
+    note_line(edit found, paragraph.runs, index + 1)
+  }
+
+  found
+}
+
+fn note_line(edit found: Map<Value, List<Int>>, runs: [Run], line: Int) {
+  claim every value: Value {
+    every other: Int {
+      is_noted(found, value, other)
+        == (is_noted(old found, value, other) or (other == line and shows(runs, value)))
+    }
+  }
+
+  for at, run in runs {
+    invariant every value: Value {
+      every other: Int {
+        is_noted(found, value, other)
+          == (is_noted(old found, value, other) or (other == line and shows(runs[..at], value)))
+      }
+    }
+
+    note(edit found, :size(run.look.size), line)
+    note(edit found, :color(run.look.color), line)
+  }
+}
+
+fn note(edit found: Map<Value, List<Int>>, seen: Value, line: Int) {
+  claim every value: Value {
+    every other: Int {
+      is_noted(found, value, other)
+        == (is_noted(old found, value, other) or (other == line and value == seen))
+    }
+  }
+
+  edit lines = found.get_or_insert(seen, [])
+  if lines.last() != line { lines.push(line) }
+}
+
+spec fn is_noted(found: Map<Value, List<Int>>, value: Value, line: Int) -> Bool {
+  found.get(value) is some(lines) and lines.has(line)
 }
