@@ -1,6 +1,6 @@
 // Changes near matches to house values, on request. This is the only code that changes a look.
 import ./document { Document, Paragraph, Run }
-import ./look { Look, Value }
+import ./look { Attribute, Look, Value }
 import ./near { Tolerance }
 import ./palette { Palette }
 
@@ -31,6 +31,10 @@ pub Request is FromText {
 }
 
 fn Request.covers(self, found: Value) -> Bool {
+  claim result
+    == ([Request.everything, :only(found)].has(self)
+      or [(Request.sizes, Attribute.size), (:colors, :color)].has((self, found.attribute())))
+
   match self {
     :everything => true
     :sizes => found is :size(_)
@@ -44,10 +48,12 @@ pub data Policy { house: List<Value>, tolerance: Tolerance, requests: List<Reque
 // The house value to use in place of what was found. If two are equally near, neither is chosen.
 pub fn Policy.replacement(self, found: Value) -> Value? {
   claim if result is some(value) { @allows(found, value) }
+  claim every value: Value { (result == value) == @calls_for(found, value) }
 
   if not @requests.any(request => request.covers(found)) { return none }
-  [only] = near.nearest(found, @house, @tolerance) else return none
-  only
+  nearest = near.nearest(found, @house, @tolerance)
+  first = try nearest.first()
+  if nearest.all(value => value == first) { first } else { none }
 }
 
 // The change was asked for, and goes from a value that isn't a house one to the nearest that is.
@@ -58,6 +64,40 @@ pub spec fn Policy.allows(self, before: Value, after: Value) -> Bool {
     and near.is_nearest(after, before, @house, @tolerance)
 }
 
+// The change is allowed, and no other house value is just as near.
+pub spec fn Policy.calls_for(self, before: Value, after: Value) -> Bool {
+  @allows(before, after) and every other in @house {
+    if @allows(before, other) { other == after }
+  }
+}
+
+// The change that's called for is made. If there's none, the value stays.
+spec fn Policy.is_obeyed(self, before: Value, after: Value) -> Bool {
+  if any value in @house { @calls_for(before, value) } {
+    @calls_for(before, after)
+  } else {
+    after == before
+  }
+}
+
+pub spec fn Policy.is_snapped_look(self, before: Look, after: Look) -> Bool {
+  after.font == before.font
+    and after.weight == before.weight
+    and @is_obeyed(:size(before.size), :size(after.size))
+    and @is_obeyed(:color(before.color), :color(after.color))
+}
+
+// Each look is snapped, and the text and its styles are left alone.
+pub spec fn Policy.is_snapped(self, before: Paragraph, after: Paragraph) -> Bool {
+  after.style == before.style
+    and after.ending == before.ending
+    and document.each_letter(
+      before.runs,
+      after.runs,
+      (was, now) => now.style == was.style and @is_snapped_look(was.look, now.look),
+    )
+}
+
 pub spec fn Policy.allows_look(self, before: Look, after: Look) -> Bool {
   after.font == before.font
     and after.weight == before.weight
@@ -66,7 +106,7 @@ pub spec fn Policy.allows_look(self, before: Look, after: Look) -> Bool {
 }
 
 fn Policy.snap_look(self, found: Look) -> Look {
-  claim @allows_look(found, result)
+  claim @allows_look(found, result) and @is_snapped_look(found, result)
 
   size = if @replacement(:size(found.size)) is some(:size(house_size)) {
     house_size
@@ -85,18 +125,29 @@ fn Policy.snap_look(self, found: Look) -> Look {
 
 fn Policy.snap_paragraph(self, paragraph: Paragraph) -> Paragraph {
   claim if @requests.is_empty() { result == paragraph }
+  claim @is_snapped(paragraph, result)
   claim result.runs.size == paragraph.runs.size
   claim every at, run in paragraph.runs {
     result.runs[at].text == run.text and @allows_look(run.look, result.runs[at].look)
   }
 
   runs = paragraph.runs.map(run => Run { ..run, look: @snap_look(run.look) })
+  proof document.run_by_run(
+    paragraph.runs,
+    runs,
+    (was, now) => now.style == was.style and @is_snapped_look(was.look, now.look),
+  )
   Paragraph { style: paragraph.style, runs, ending: paragraph.ending }
 }
 
 pub fn Policy.snap(self, original: Document) -> Document {
   // Nothing changes unless it was asked for.
   claim if @requests.is_empty() { result == original }
+
+  // Every change that's asked for is made, and no other.
+  claim result.has_byte_order_mark == original.has_byte_order_mark
+  claim result.paragraphs.size == original.paragraphs.size
+  claim every at, paragraph in original.paragraphs { @is_snapped(paragraph, result.paragraphs[at]) }
 
   paragraphs = original.paragraphs.map(paragraph => @snap_paragraph(paragraph))
   Document { has_byte_order_mark: original.has_byte_order_mark, paragraphs }
