@@ -1,7 +1,10 @@
 // The whole job, from cluttered copy to cleaned copy and a report. It uses no ports.
 import ./copy_reader
 import ./copy_writer
+import ./document { Document, Paragraph }
 import ./fit
+import ./fit_rules
+import ./look { Value }
 import ./near { Tolerance }
 import ./report
 import ./sheet { Sheet }
@@ -12,13 +15,21 @@ pub data Settings { tolerance: Tolerance, snap: List<Request>, suggest_at: Int }
 pub data Cleaned { text: Text, report: Text }
 
 pub fn clean(house: Sheet, text: Str, settings: Settings) -> Cleaned {
+  // Only copy that can't be read is refused.
+  claim succeeds == (copy_reader.parse(house, text) succeeds)
+
+  claim if succeeds and copy_reader.parse(house, text) returns before {
+    copy_reader.parse(house, result.text) returns after
+      and is_cleaned(house, settings.policy(house), before, after)
+      and (if settings.snap.is_empty() { looks_the_same(before, after) })
+  }
+
   original = copy_reader.parse(house, text)
-  tolerance = settings.tolerance
-  policy = Policy { house: near.house_values(house), tolerance, requests: settings.snap }
+  policy = settings.policy(house)
   restyled = fit.restyle_all(house, policy.snap(original))
 
   var findings: List<Text> = [report.summary(house, original, restyled)]
-  misses = near.find(house, original, tolerance)
+  misses = near.find(house, original, settings.tolerance)
   for miss in misses {
     findings.push(report.near_match(house, miss, policy.replacement(miss.found)))
   }
@@ -31,4 +42,46 @@ pub fn clean(house: Sheet, text: Str, settings: Settings) -> Cleaned {
   }
 
   Cleaned { text: copy_writer.write(house, restyled), report: findings.join("\n") }
+}
+
+fn Settings.policy(self, house: Sheet) -> Policy {
+  claim result.tolerance == @tolerance and result.requests == @snap
+  claim every value: Value { result.house.has(value) == near.is_house_value(house, value) }
+
+  Policy { house: near.house_values(house), tolerance: @tolerance, requests: @snap }
+}
+
+spec fn is_cleaned(house: Sheet, policy: Policy, before: Document, after: Document) -> Bool {
+  after.has_byte_order_mark == before.has_byte_order_mark
+    and after.paragraphs.size == before.paragraphs.size
+    and every at, paragraph in after.paragraphs {
+      is_cleaned_paragraph(house, policy, before.paragraphs[at], paragraph)
+    }
+}
+
+// The text is the same, each look has changed just as was asked, and the styles are the best.
+spec fn is_cleaned_paragraph(
+  house: Sheet,
+  policy: Policy,
+  before: Paragraph,
+  after: Paragraph,
+) -> Bool {
+  after.ending == before.ending
+    and fit_rules.has_best_style(house, before.style, after)
+    and document.each_letter(
+      before.runs,
+      after.runs,
+      (was, now) => policy.is_snapped_look(was.look, now.look)
+        and fit_rules.is_well_styled(house, after.style, was.style, now),
+    )
+}
+
+spec fn looks_the_same(before: Document, after: Document) -> Bool {
+  after.paragraphs.size == before.paragraphs.size and every at, paragraph in after.paragraphs {
+    document.each_letter(
+      before.paragraphs[at].runs,
+      paragraph.runs,
+      (was, now) => now.look == was.look,
+    )
+  }
 }
