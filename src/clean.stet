@@ -24,15 +24,24 @@ pub fn clean(house: Sheet, text: Str, settings: Settings) -> Cleaned {
       and (if settings.snap.is_empty() { looks_the_same(before, after) })
   }
 
+  // The report has a line for every near match, which is told what was really done with it.
+  claim if succeeds
+      and copy_reader.parse(house, text) returns before
+      and near.find(house, before, settings.tolerance) returns found {
+    near.lists_near_matches(found, house, before, settings.tolerance) and every miss in found {
+      result.report.contains(
+        report.near_match(house, miss, settings.policy(house).replacement(miss.found))
+      )
+    }
+  }
+
   original = copy_reader.parse(house, text)
   policy = settings.policy(house)
   restyled = fit.restyle_all(house, policy.snap(original))
 
   var findings: List<Text> = [report.summary(house, original, restyled)]
   misses = near.find(house, original, settings.tolerance)
-  for miss in misses {
-    findings.push(report.near_match(house, miss, policy.replacement(miss.found)))
-  }
+  findings += misses.map(miss => report.near_match(house, miss, policy.replacement(miss.found)))
 
   suggestions = suggest.suggest(house, restyled, settings.suggest_at)
   near_values = misses.map(miss => miss.found)
@@ -41,6 +50,11 @@ pub fn clean(house: Sheet, text: Str, settings: Settings) -> Cleaned {
     findings.push("\n" + report.suggestion(house, suggestion, near_values))
   }
 
+  prove every at, miss in misses {
+    findings[at + 1] == report.near_match(house, miss, policy.replacement(miss.found))
+  }
+
+  proof join_has_each(findings, "\n")
   Cleaned { text: copy_writer.write(house, restyled), report: findings.join("\n") }
 }
 
@@ -82,6 +96,20 @@ spec fn looks_the_same(before: Document, after: Document) -> Bool {
       before.paragraphs[at].runs,
       paragraph.runs,
       (was, now) => now.look == was.look,
+    )
+  }
+}
+
+proof fn join_has_each(parts: [[u8]], separator: [u8]) {
+  claim every part in parts { parts.join(separator).contains(part) }
+
+  if parts.size > 1 {
+    earlier = parts[..parts.size - 1]
+    join_has_each(earlier, separator)
+    prove appears_at(
+      parts.join(separator),
+      parts[parts.size - 1],
+      earlier.join(separator).size + separator.size,
     )
   }
 }

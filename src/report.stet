@@ -18,6 +18,8 @@ pub fn override_count(house: Sheet, counted: Document) -> Int {
 }
 
 pub fn near_match(house: Sheet, miss: NearMatch, replacement: Value?) -> Text {
+  claim result.starts_with(if replacement is none { "Not changed: " } else { "Changed: " })
+
   found = "{miss.found.attribute().name} {house.palette.spell(miss.found)}"
   if replacement is some(value) {
     return "Changed: {found} is now {house.palette.spell(value)} ({places(miss.lines)})."
