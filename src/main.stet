@@ -44,6 +44,24 @@ type Failure { problem: Problem, message: Text }
 
 fn failure(problem: Problem, message: Str) -> Failure { Failure { problem, message } }
 
+// The only file that's ever written is the output, which save_or_print writes all or nothing.
+claim never uses files except [files.read, deliver]
+
+// The output has been found not to be any file that was read.
+claim before deliver(out, _) {
+  every io.read_text(input, _) returned _ {
+    if out is some(path) { io.is_same_file(input, path) returned false }
+  }
+}
+
+fn deliver(out: Path?, text: Str) {
+  claim never uses files except [io.save_or_print]
+  claim io.save_or_print.calls.size == 1
+  claim before io.save_or_print(target, _) { target == out }
+
+  io.save_or_print(out, add => add(text))
+}
+
 fn read_input(input: Path, out: Path?) -> Text {
   if out is some(path) and io.is_same_file(input, path) {
     fail failure(:bad_argument, "--out would overwrite an input")
@@ -53,6 +71,28 @@ fn read_input(input: Path, out: Path?) -> Text {
 }
 
 fn run(options: Options) {
+  // The files that were named are cleaned, with just the changes and tolerances that were asked
+  // for.
+  claim before clean.clean(house, text, settings) {
+    io.read_text(options.file.path(), _) returned text
+      and (any io.read_text(path, _) returned sheet {
+        path == options.styles.path() and sheet_reader.parse(sheet) returned house
+      })
+      and settings.snap == options.snap
+      and settings.tolerance == Tolerance { size: options.size_within, color: options.color_within }
+  }
+
+  // What's written is the cleaned copy, and its report always follows.
+  claim before deliver(out, text) {
+    out == options.out?.path()
+      and any clean.clean(_, _, _) returned cleaned { text == cleaned.text }
+  }
+
+  claim if succeeds {
+    deliver returned _
+      and any clean.clean(_, _, _) returned cleaned { io.print_error(cleaned.report) called }
+  }
+
   out = options.out?.path()
   sheet_text = read_input(options.styles.path(), out)
   copy_text = read_input(options.file.path(), out)
@@ -67,7 +107,7 @@ fn run(options: Options) {
     fail failure(:bad_content, "{options.file.text()}:{e.line}:{e.column}: {e.message}")
   }
 
-  io.save_or_print(out, add => add(cleaned.text)) catch e {
+  deliver(out, cleaned.text) catch e {
     fail failure(:output_lost, "can't write the cleaned copy: {e.unquoted()}")
   }
 

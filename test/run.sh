@@ -40,6 +40,10 @@ ln -s ad link
 expect_exit 2 "$PROGRAM" -s house ad -o link
 expect_text ad '<weight bold>'
 
+ln house hard-link
+expect_exit 2 "$PROGRAM" -s house ad -o hard-link
+expect_text hard-link '[paragraph Body]'
+
 expect_exit 2 "$PROGRAM" -s house missing
 expect_text err 'no such file or folder'
 
