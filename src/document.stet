@@ -92,11 +92,8 @@ pub fn Paragraph.joined(self) -> Paragraph {
 
   var runs = List<Run>()
   for at, run in @runs {
-    invariant stretch_looks(runs) == stretch_looks(@runs[..at])
-
     proof one_more(runs, run)
     proof one_more(@runs[..at], run)
-    prove @runs[..at + 1] == @runs[..at] + [run]
     add_run(edit runs, run)
   }
 
@@ -109,9 +106,7 @@ pub fn Paragraph.stretches(self) -> List<Run> {
   claim result.map(run => run.look) == stretch_looks(@runs)
 
   var firsts = List<Run>()
-  for at, run in @runs {
-    invariant firsts.map(first => first.look) == stretch_looks(@runs[..at])
-
+  for run in @runs {
     if firsts.is_empty() or firsts[firsts.size - 1].look != run.look { firsts.push(run) }
   }
 

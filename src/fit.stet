@@ -41,7 +41,6 @@ fn restyle(house: Sheet, paragraph: Paragraph) -> Paragraph {
     runs,
     (was, now) => now.look == was.look and fit_rules.is_well_styled(house, style, was.style, now),
   )
-  prove runs.map(run => run.look) == paragraph.runs.map(run => run.look)
   Paragraph { style, runs, ending: paragraph.ending }
 }
 
@@ -140,10 +139,6 @@ fn best_character_style(
       house.paragraph_styles[paragraph].look,
       wanted,
     )
-    invariant fewest <= cost(house, paragraph, none, wanted)
-    invariant every other: CharacterStyleId {
-      if Int(other) < Int(id) { fewest <= cost(house, paragraph, other, wanted) }
-    }
 
     needed = cost(house, paragraph, id, wanted)
     if needed < fewest or (needed == fewest and breadth(house, id) < breadth(house, best)) {

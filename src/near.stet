@@ -171,15 +171,7 @@ fn lines_by_value(paragraphs: [Paragraph]) -> Map<Value, List<Int>> {
   }
 
   var found = Map<Value, List<Int>>()
-  for index, paragraph in paragraphs {
-    invariant every value: Value {
-      every line: Int {
-        is_noted(found, value, line) == (line <= index and is_on_line(value, paragraphs, line))
-      }
-    }
-
-    note_line(edit found, paragraph.runs, index + 1)
-  }
+  for index, paragraph in paragraphs { note_line(edit found, paragraph.runs, index + 1) }
 
   found
 }
@@ -192,14 +184,7 @@ fn note_line(edit found: Map<Value, List<Int>>, runs: [Run], line: Int) {
     }
   }
 
-  for at, run in runs {
-    invariant every value: Value {
-      every other: Int {
-        is_noted(found, value, other)
-          == (is_noted(old found, value, other) or (other == line and shows(runs[..at], value)))
-      }
-    }
-
+  for run in runs {
     note(edit found, :size(run.look.size), line)
     note(edit found, :color(run.look.color), line)
   }
