@@ -13,6 +13,8 @@ pub data Suggestion { name: Text, exception: Exception, lines: List<Int> }
 
 // Returns the most used first. No two have the same name, and none has a house style's.
 pub fn suggest(house: Sheet, cleaned: Document, min_uses: Int) -> List<Suggestion> {
+  claim every suggestion in result { suggestion.lines.size >= min_uses }
+
   var taken = Set.of(
     house.paragraph_styles.map(style => style.name)
       + house.character_styles.map(style => style.name)

@@ -35,6 +35,17 @@ test "a name that's taken isn't suggested" {
     .contains("[character 18pt (2)]")
 }
 
+test "two suggestions never have the same name" {
+  both = "a<font Didot 18pt>b</font>c<font Didot><size 18>d</size></font>"
+  expect suggested(both.repeat(3)).map(section => section.lines()[1])
+    == ["[character Didot 18pt]", "[character Didot 18pt (2)]"]
+}
+
+test "a paragraph whose exception is too rare for a paragraph style counts as a stretch" {
+  expect suggested("<size 7>a</size>\nb<size 7>c</size>\nd<size 7>e</size>")
+    == ["# For 3 stretches (lines 1, 2, 3).\n[character 7pt]\nsize = 7"]
+}
+
 test "each suggestion can be added to the sheet, and saves an override for every use" (
   steps: List<Step>,
 ) {
