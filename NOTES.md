@@ -24,6 +24,10 @@
 - Between new paragraph styles that fit equally well, the one that changes the fewest character
   styles wins. Between new character styles, no style wins, and then the one that sets the least.
   After that, the earlier in the sheet wins.
+- In that tie, a change of character style counts once for neighboring characters that have the same
+  look and the same applied style. Looks are taken after `--snap`.
+- In the report's count of overrides, a stretch that's tagged in several ways counts as its most
+  cluttered part.
 - Spaces are characters too, and keep their formatting.
 - Names of fonts, styles and colors are compared exactly, so `futura` isn't `Futura`.
 - A size or an ink with more than six decimal places is refused, never rounded.

@@ -77,23 +77,41 @@ The house sizes and colors are the named colors, and every size and color that a
 
 ## How sure it is
 
-**Proved:**
-- Choosing styles changes no character and no character's look.
-- The overrides that are worked out for some text give exactly its look, and no fewer would.
-  Laying formatting over a look is only tested.
-- No other paragraph style in the sheet has a lower count of overrides than the one that's chosen,
-  and under it, no other character style does. An applied style only gives way to one with a
-  strictly lower count. The counting itself is only tested.
-- With no `--snap`, the step that snaps changes nothing. With it, that step leaves fonts and weights
-  alone, and only moves a size or color that was asked for, and isn't a house one, to the nearest
-  house value within the tolerance. Listing the house values, measuring the distance and matching a
-  value to a request are only tested, and so is that a requested change is made.
-- A style has what it sets itself, and inherits the rest from the style that it's based on.
+**Proved,** for any sheet and any copy, once they've been read:
+- Every character, line ending and byte order mark stays. With no `--snap`, so does every look.
+- No other choice of paragraph and character styles would need fewer overrides, counting one for
+  each attribute of each stretch that its styles get wrong. An applied style only gives way to one
+  that needs strictly fewer.
+- With `--snap`, a size or a color changes exactly when it was asked for, isn't a house one, and has
+  a single nearest house value within the tolerance. It then becomes that value. Fonts and weights
+  never change.
+- The report has a line for every near match, to a named color or to any style's size or color, and
+  it says truly whether that value was changed. The near matches and their line numbers are found
+  exactly. Spelling them out in the report is only tested.
+- A suggestion is listed with at least as many uses as `--suggest-at` asks for. That those uses are
+  real, and that the style saves overrides, is only tested.
+
+These are proved too:
+- A style has what it sets itself, and inherits the rest from the style that it's based on. A
+  character style beats the paragraph style in just the attributes that it sets. Looking a style up,
+  for a tag or for `based on`, only finds one with exactly that name.
+- The command cleans the files that were named, with the `--snap` requests and tolerances that were
+  given. The only file that it writes is the output, after asking the system whether that's one of
+  the inputs. Reading the options, and that a save is all or nothing, are only tested.
 
 **Checked on every run:** the cleaned copy is read back before it's written, and has to have the
-intended characters, looks and styles. If it doesn't, the program stops and writes nothing.
+intended characters, looks and styles. If it doesn't, the program stops and writes nothing. That
+check, and no proof of the writer, is what carries the rules above over to the written text. It uses
+the same reader as the input, so it can't notice a tag or a sheet that's misread.
 
-**Only tested:** reading the copy and the sheet, joining the steps together, the report, the
-suggestions, and the handling of files. The tests compare cleaned copy with an independent model on
-generated clutter, and check that cleaning twice changes nothing more and that each suggestion saves
-overrides. A catalog of 20,000 paragraphs, against 100 styles, takes about a second.
+**Only tested:**
+- Reading the copy and the sheet, including what each spelling of a size, a weight or a color means,
+  and which tags apply to a character.
+- That the writer leaves out needless tags, and that the read-back check never has to stop it.
+- Ties between styles that weren't applied, and the report's counts of overrides.
+- Which styles are suggested, and the rest of the report.
+
+The tests make up style sheets and cluttered copy, and compare the looks, styles, counts, near
+matches and suggestions with an independent model, at the default tolerances. They also check that
+cleaning twice changes nothing more, and that a crash or a failing disk leaves no half-written file.
+A catalog of 20,000 paragraphs, against 100 styles, takes about a second.

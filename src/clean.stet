@@ -24,7 +24,7 @@ pub fn clean(house: Sheet, text: Str, settings: Settings) -> Cleaned {
       and (if settings.snap.is_empty() { looks_the_same(before, after) })
   }
 
-  // The report has a line for every near match, which is told what was really done with it.
+  // The report has a line for every near match, which says what was really done with it.
   claim if succeeds
       and copy_reader.parse(house, text) returns before
       and near.find(house, before, settings.tolerance) returns found {
