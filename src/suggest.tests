@@ -46,6 +46,24 @@ test "a paragraph whose exception is too rare for a paragraph style counts as a 
     == ["# For 3 stretches (lines 1, 2, 3).\n[character 7pt]\nsize = 7"]
 }
 
+test "a look that recurs gets one suggestion, whichever styles it was tagged with" {
+  (first, second) = each(
+    ("a<char Price><color #00F>b</color></char>", "a<weight bold><color #00F>b</color></weight>"),
+    ("<para Subhead>a<size 18>b</size>", "<para Subhead>a<char Strong><size 18>b</size></char>"),
+    (
+      "<para Subhead><size 7><color #00F>a</color></size>",
+      "<para Headline><size 7><color #00F>a</color></size>",
+    ),
+  )
+  times = each(2, 3)
+  sections = suggested("{first}\n{second}\n".repeat(times))
+  expect sections.size == 1
+  expect sections[0].starts_with("# For {2 * times} ")
+
+  // It's the style that would have been suggested if they'd all been tagged like the first.
+  expect sections == suggested("{first}\n".repeat(2 * times))
+}
+
 test "each suggestion can be added to the sheet, and saves an override for every use" (
   steps: List<Step>,
 ) {
