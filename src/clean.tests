@@ -81,7 +81,7 @@ test "with any sheet, --snap is like correcting just those values by hand" (
 test "with any sheet, a suggestion recurs where it says, and saves an override for each use" (
   seed: u64,
 ) {
-  once = jobs.job(seed)
+  once = jobs.job(seed, repeats: each(0, 4))
   job = Job { ..once, text: "{once.text}\n{once.text}" }
   result = cleaned(job)
   left = model.house(job.sheet).override_count(result.text)
@@ -97,4 +97,27 @@ test "with any sheet, a suggestion recurs where it says, and saves an override f
     expect listed.all(line => known.uses_for(advice, line) > 0)
     expect listed.sum(line => known.uses_for(advice, line)) >= advice.uses
   }
+}
+
+test "with any sheet, a look that keeps needing overrides gets a style, and only one" (seed: u64) {
+  job = jobs.job(seed, repeats: 8)
+  result = cleaned(job)
+  advice = model.advice(result.report)
+  known = model.house(job.sheet + advice.map(style => style.section).join(""))
+  expect Set.of(advice.map(style => (style.is_paragraph, known.values_of(style)))).size
+    == advice.size
+
+  // Outside the paragraphs that get a new style, no look is left to be overridden three times under
+  // one paragraph style.
+  var left = Map<(Text, model.Values), Int>()
+  for index, line in known.lines(result.text) {
+    if advice.any(style => style.is_paragraph and style.lines.has(index + 1)) { continue }
+    for stretch in line.stretches() {
+      if known.fewest(line.style, stretch.values) > 0 {
+        left.increment((line.style, stretch.values))
+      }
+    }
+  }
+
+  expect left.all((_, uses) => uses < 3)
 }

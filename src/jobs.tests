@@ -39,7 +39,8 @@ const weights: List<Text> = [
 const words: List<Text> = ["a", "b", "é>", " ", "<<", ""]
 const endings: List<Text> = ["\n", "\r\n", "\r"]
 
-pub fn job(seed: u64) -> Job {
+// The copy ends with `repeats` more lines, which each have the same look under different styles.
+pub fn job(seed: u64, repeats: Int = 0) -> Job {
   var rng = random.new(seed)
   named = some_of(edit rng, color_names, rng.below(4))
   paragraphs = some_of(edit rng, style_names, 1 + rng.below(5))
@@ -62,7 +63,19 @@ pub fn job(seed: u64) -> Job {
     + tags("weight", some_of(edit rng, weights, 2))
     + tags("color", some_of(edit rng, colors, 3) + named)
   openings = choices.flat_map(each => each + each) + strays + tags("char", characters + characters)
-  Job { sheet: sections.join("\n"), text: cluttered(edit rng, paragraphs, openings) }
+  var text = cluttered(edit rng, paragraphs, openings)
+
+  var piled: Text = "b"
+  for choice in choices {
+    tag = one_of(edit rng, choice + strays.filter(stray => stray.name == choice[0].name))
+    piled = wrapped(piled, tag)
+  }
+
+  for _ in 0..repeats {
+    text.add(in_any_styles(edit rng, piled, paragraphs, characters))
+  }
+
+  Job { sheet: sections.join("\n"), text }
 }
 
 // A style is only based on an earlier one, so there's no circle.
@@ -107,6 +120,16 @@ fn cluttered(edit rng: Rng, paragraphs: [Text], openings: [Tag]) -> Text {
   for tag in open { text.add("</{tag.name}>") }
   text
 }
+
+// A new line that has the text, with or without plain text before it.
+fn in_any_styles(edit rng: Rng, text: Text, paragraphs: [Text], characters: [Text]) -> Text {
+  paragraph = one_of(edit rng, paragraphs)
+  lead = "a".repeat(rng.below(3))
+  styled = one_of(edit rng, tags("char", characters).map(tag => wrapped(text, tag)) + [text])
+  "\n<para {paragraph}>{lead}{styled}"
+}
+
+fn wrapped(text: Str, tag: Tag) -> Text { "<{tag.name} {tag.argument}>{text}</{tag.name}>" }
 
 fn tags(name: Str, arguments: [Text]) -> List<Tag> {
   arguments.map(argument => Tag { name, argument })

@@ -321,11 +321,22 @@ pub fn advice(report: Str) -> List<Advice> {
   })
 }
 
+// The first letter of each stretch.
+pub fn Line.stretches(self) -> List<Letter> {
+  var firsts = copy @letters
+  firsts.dedup_by(each => each.values)
+  firsts
+}
+
+// All that a suggested style sets or inherits. The sheet has to have it.
+pub fn House.values_of(self, suggested: Advice) -> Values {
+  set_by(if suggested.is_paragraph { @paragraphs } else { @characters }, suggested.name)
+}
+
 // How many times the line could use the suggested style to save an override. The sheet has to have
 // it.
 pub fn House.uses_for(self, suggested: Advice, line: Line) -> Int {
-  var stretches = copy line.letters
-  stretches.dedup_by(each => each.values)
+  stretches = line.stretches()
   needed = stretches.map(each => @overrides(line.style, each.style, each.values))
   if suggested.is_paragraph {
     total = stretches.sum(each => @overrides(suggested.name, each.style, each.values))
