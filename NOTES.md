@@ -39,5 +39,8 @@
   with LF or CR LF.
 - Each cleaned line with text names its paragraph style and closes its own tags. Neighboring
   stretches share a tag that they both need.
-- An override that runs through whole paragraphs is suggested as a paragraph style, and any other as
-  a character style. A suggestion that holds a near match says so.
+- An override that runs through enough whole paragraphs is suggested as a paragraph style, and any
+  other as a character style. A suggestion that holds a near match says so.
+- A suggestion's uses are the exceptions that it would do away with, whichever styles they have now.
+  One that several suggestions would fit counts only for the one that fits the most. Exceptions that
+  would make the same style get one suggestion, which is based on the style of the first.

@@ -99,6 +99,12 @@ pub fn Formatting.to_look(self) -> Look? {
   Look { font: try @font, size: try @size, weight: try @weight, color: try @color }
 }
 
+pub fn Look.to_formatting(self) -> Formatting {
+  claim result.to_look() == self
+
+  Formatting { font: @font, size: @size, weight: @weight, color: @color }
+}
+
 pub fn Look.formatted(self, formatting: Formatting) -> Look {
   // What's set wins, and the rest shows through.
   claim every attribute: Attribute {

@@ -64,6 +64,17 @@ test "a look that recurs gets one suggestion, whichever styles it was tagged wit
   expect sections == suggested("{first}\n".repeat(2 * times))
 }
 
+test "a use only counts for a style that helps it without any other suggestion" {
+  // Without the paragraph style, "Strong #0000FF" would trade b's color override for a size one.
+  small = "<size 7>a</size><char Fine><color #00F>b</color></char>\n"
+  text = "<size 7>a</size>\n".repeat(2)
+    + small
+    + "a<char Strong><color #00F>b</color></char>\n".repeat(3)
+  expect suggested(text, "[character Fine]\nsize = 7\nweight = bold")
+      .map(section => section.lines()[0])
+    == ["# For 3 paragraphs (lines 1, 2, 3).", "# For 3 stretches (lines 4, 5, 6)."]
+}
+
 test "each suggestion can be added to the sheet, and saves an override for every use" (
   steps: List<Step>,
 ) {
