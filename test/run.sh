@@ -47,5 +47,9 @@ expect_text hard-link '[paragraph Body]'
 expect_exit 2 "$PROGRAM" -s house missing
 expect_text err 'no such file or folder'
 
+# A stream that's only open for reading fails every write, as a full disk does.
+expect_exit 3 sh -c '"$0" -s house ad 1< expected' "$PROGRAM"
+expect_exit 3 sh -c '"$0" -s house ad 2< expected' "$PROGRAM"
+
 expect_exit 0 "$PROGRAM" --help
 expect_text out usage
