@@ -2,6 +2,7 @@
 import cli
 import io
 import system
+import unix { Stderr }
 import ./clean
 import ./color { Percentage }
 import ./look { Points }
@@ -82,15 +83,16 @@ fn run(options: Options) {
       and settings.tolerance == Tolerance { size: options.size_within, color: options.color_within }
   }
 
-  // What's written is the cleaned copy, and its report always follows.
+  // What's written is the cleaned copy, and there's no success unless its report was written too.
   claim before deliver(out, text) {
     out == options.out?.path()
       and any clean.clean(_, _, _) returned cleaned { text == cleaned.text }
   }
 
   claim if succeeds {
-    deliver returned _
-      and any clean.clean(_, _, _) returned cleaned { io.print_error(cleaned.report) called }
+    deliver returned _ and any clean.clean(_, _, _) returned cleaned {
+      any Stderr.write(bytes) returned :done { bytes == cleaned.report.bytes + ['\n'] }
+    }
   }
 
   out = options.out?.path()
@@ -119,6 +121,9 @@ fn report_error(problem: Problem, message: Str) -> u8 {
 }
 
 fn main() -> u8 {
+  // A run that failed never passes for a success.
+  claim if run failed _ { result != 0 }
+
   options = cli.read<Options>("styleclean") catch e { return cli.report(e) }
   run(options) catch e {
     return match e {
