@@ -46,7 +46,8 @@ A *stretch* is all the neighboring characters of a paragraph that look the same.
 | `--suggest-at USES` | How many uses earn an exception a suggested style. The default is 3. |
 
 The exit code is 0 on success, 1 for a mistake in the copy or the sheet, 2 for a wrong option or a
-file that can't be read as UTF-8, and 3 if the output can't be written.
+file that can't be read as UTF-8, and 3 if the cleaned copy or the report can't be written. The report
+comes last, so the copy may be saved without it. It's 141 if the copy is piped to a closed reader.
 
 ## Tagged copy
 

@@ -113,7 +113,10 @@ fn run(options: Options) {
     fail failure(:output_lost, "can't write the cleaned copy: {e.unquoted()}")
   }
 
-  io.print_error(cleaned.report)
+  // io.print_error would ignore a failed write. The names in a report are already safe to print.
+  if Stderr.write(cleaned.report + "\n") is :failed(reason) {
+    fail failure(:output_lost, "can't write the report: {reason}")
+  }
 }
 
 fn report_error(problem: Problem, message: Str) -> u8 {

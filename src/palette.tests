@@ -13,6 +13,7 @@ test respelled {
   :font, "Gill Sans"            => "Gill Sans"
   :font, ""                     => none
   :font, "a>b"                  => none
+  :font, "a\u{1B}[2J"           => none
   :size, "100"                  => "100"
   :size, "12.50 pt"             => "12.5"
   :size, "11.999999"            => "11.999999"
