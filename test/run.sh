@@ -44,6 +44,23 @@ ln house hard-link
 expect_exit 2 "$PROGRAM" -s house ad -o hard-link
 expect_text hard-link '[paragraph Body]'
 
+# Standard output can be an input too.
+for input in ad house; do
+  cp "$input" before
+  for redirect in '>>' '1<>'; do
+    expect_exit 2 sh -c "\"\$0\" -s house ad $redirect $input" "$PROGRAM"
+    expect_text err 'standard output would overwrite an input'
+    cmp before "$input"
+  done
+done
+
+# Here the shell has already emptied the copy, which mustn't pass for a success.
+cp ad emptied
+expect_exit 2 sh -c '"$0" -s house emptied > emptied' "$PROGRAM"
+
+# A device, such as a terminal, can be read and written with no harm.
+expect_exit 0 sh -c '"$0" -s house /dev/null > /dev/null' "$PROGRAM"
+
 expect_exit 2 "$PROGRAM" -s house missing
 expect_text err 'no such file or folder'
 
