@@ -48,12 +48,17 @@ fn failure(problem: Problem, message: Str) -> Failure { Failure { problem, messa
 // The only file that's ever written is the output, which save_or_print writes all or nothing.
 claim never uses files except [files.read, deliver]
 
-// The output has been found not to be any file that was read.
+// The output has been found not to be any file that was read. Standard output is let off if it
+// isn't a file at all, since copy may be typed at the terminal that it's printed on.
 claim before deliver(out, _) {
   every io.read_text(input, _) returned _ {
-    if out is some(path) { io.is_same_file(input, path) returned false }
+    io.is_same_file(input, destination(out)) returned false or any io.stat(path) returned found {
+      out is none and path == destination(out) and found?.kind != :file
+    }
   }
 }
+
+fn destination(out: Path?) -> Path { out else "/dev/stdout" }
 
 fn deliver(out: Path?, text: Str) {
   claim never uses files except [io.save_or_print]
