@@ -45,6 +45,9 @@ A *stretch* is all the neighboring characters of a paragraph that look the same.
 | `--color-within PERCENT` | How far from a house color is near, in every channel or ink. The default is 3. |
 | `--suggest-at USES` | How many uses earn an exception a suggested style. The default is 3. |
 
+Standard output can't be one of the inputs either. But after `> copy.txt`, the shell empties that
+file before the command starts, and the command can only complain.
+
 The exit code is 0 on success, 1 for a mistake in the copy or the sheet, 2 for a wrong option or a
 file that can't be read as UTF-8, and 3 if the cleaned copy or the report can't be written. The report
 comes last, so the copy may be saved without it. It's 141 if the copy is piped to a closed reader.

@@ -68,9 +68,15 @@ fn deliver(out: Path?, text: Str) {
   io.save_or_print(out, add => add(text))
 }
 
+fn would_overwrite(input: Path, out: Path?) -> Bool {
+  io.is_same_file(input, destination(out))
+    and (out is not none or io.stat(destination(out))?.kind == :file)
+}
+
 fn read_input(input: Path, out: Path?) -> Text {
-  if out is some(path) and io.is_same_file(input, path) {
-    fail failure(:bad_argument, "--out would overwrite an input")
+  if would_overwrite(input, out) {
+    output = if out is none { "standard output" } else { "--out" }
+    fail failure(:bad_argument, "{output} would overwrite an input")
   }
 
   io.read_text(input)
