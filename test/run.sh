@@ -64,6 +64,12 @@ expect_exit 0 sh -c '"$0" -s house /dev/null > /dev/null' "$PROGRAM"
 expect_exit 2 "$PROGRAM" -s house missing
 expect_text err 'no such file or folder'
 
+# A link that leads nowhere is blamed on whichever file it stands for.
+ln -s loop loop
+expect_exit 2 "$PROGRAM" -s house loop -o saved
+expect_exit 3 "$PROGRAM" -s house ad -o loop
+expect_text err "can't write the cleaned copy: loop"
+
 # A stream that's only open for reading fails every write, as a full disk does.
 expect_exit 3 sh -c '"$0" -s house ad 1< expected' "$PROGRAM"
 expect_exit 3 sh -c '"$0" -s house ad 2< expected' "$PROGRAM"
