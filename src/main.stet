@@ -106,6 +106,9 @@ fn run(options: Options) {
     }
   }
 
+  // main blames an io.Error on the inputs, so nothing else may fail with one.
+  claim if fails io.Error(_) { io.read_text failed _ }
+
   out = options.out?.path()
   sheet_text = read_input(options.styles.path(), out)
   copy_text = read_input(options.file.path(), out)
