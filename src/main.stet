@@ -74,12 +74,20 @@ fn would_overwrite(input: Path, out: Path?) -> Bool {
 }
 
 fn read_input(input: Path, out: Path?) -> Text {
-  if would_overwrite(input, out) {
+  text = io.read_text(input)
+
+  // The input has just been read, so a failure here is the output's.
+  is_output = would_overwrite(input, out) catch e { fail unwritable(e) }
+  if is_output {
     output = if out is none { "standard output" } else { "--out" }
     fail failure(:bad_argument, "{output} would overwrite an input")
   }
 
-  io.read_text(input)
+  text
+}
+
+fn unwritable(error: io.Error) -> Failure {
+  failure(:output_lost, "can't write the cleaned copy: {error.unquoted()}")
 }
 
 fn run(options: Options) {
@@ -123,9 +131,7 @@ fn run(options: Options) {
     fail failure(:bad_content, "{options.file.text()}:{e.line}:{e.column}: {e.message}")
   }
 
-  deliver(out, cleaned.text) catch e {
-    fail failure(:output_lost, "can't write the cleaned copy: {e.unquoted()}")
-  }
+  deliver(out, cleaned.text) catch e { fail unwritable(e) }
 
   // io.print_error would ignore a failed write. The names in a report are already safe to print.
   if Stderr.write(cleaned.report + "\n") is :failed(reason) {
