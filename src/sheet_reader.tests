@@ -14,6 +14,11 @@ test "a sheet that was saved on Windows reads the same" {
   expect parse("\u{FEFF}" + house_text().replace("\n", "\r\n")) == house()
 }
 
+test "a comment ends at a CR" {
+  legal = house("[paragraph Legal]\nbased on = Body\n# Small print\rsize = 7\n").paragraph_styles[3]
+  expect legal.look.size == 7
+}
+
 fn refusal(text: Str) -> Text {
   _ = parse(text) catch e { return "{e.line}: {e.message}" }
   "accepted"
@@ -26,6 +31,7 @@ test refusal {
   "[paragraph A>B]"                          => "1: expected [colors], [paragraph NAME] or [character NAME]"
   "[character A]\n[character A]"             => "2: [character A] appears twice"
   "[character A]\nbold"                      => "2: expected NAME = VALUE"
+  "[character A]\r\r\nbold"                  => "3: expected NAME = VALUE"
   "[character A]\nsize=1\nsize=2"            => `3: "size" is set twice`
   "[character A]\nslant=1"                   => "2: expected font, size, weight, color or based on"
   "[character A]\ncolor=Teal"                => `2: "Teal" isn't a color: expected a house color, #RRGGBB or cmyk(C, M, Y, K)`
