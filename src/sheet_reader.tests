@@ -1,3 +1,5 @@
+import random
+import ./jobs
 import ./look { Look }
 import ./samples { house, house_text }
 
@@ -17,6 +19,20 @@ test "a sheet that was saved on Windows reads the same" {
 test "a comment ends at a CR" {
   legal = house("[paragraph Legal]\nbased on = Body\n# Small print\rsize = 7\n").paragraph_styles[3]
   expect legal.look.size == 7
+}
+
+const endings: List<Text> = ["\n", "\r\n", "\r"]
+const asides: List<Text> = ["", " \t", "# size = 99", "  #[character Old]"]
+
+test "with any sheet, line endings, blank lines and comments change nothing" (seed: u64) {
+  plain = jobs.job(seed).sheet
+  var rng = random.new(seed), padded = ""
+  for line in plain.lines() {
+    padded.add(asides[rng.below(asides.size)] + endings[rng.below(endings.size)])
+    padded.add(line + endings[rng.below(endings.size)])
+  }
+
+  expect parse(padded) == parse(plain)
 }
 
 fn refusal(text: Str) -> Text {
