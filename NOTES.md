@@ -35,8 +35,8 @@
 - A color that has a house name is written by that name, or the first if it has several.
 - A value that's equally near two house values is reported, and isn't changed even on request.
 - `--snap` with a value that isn't a near match in this copy does nothing.
-- Line endings (LF, CR LF or CR) and a byte order mark in the copy are kept. A sheet's lines end
-  with LF or CR LF.
+- Line endings (LF, CR LF or CR) and a byte order mark in the copy are kept. A sheet may have any of
+  them too.
 - Each cleaned line with text names its paragraph style and closes its own tags. Neighboring
   stretches share a tag that they both need.
 - An override that runs through enough whole paragraphs is suggested as a paragraph style, and any

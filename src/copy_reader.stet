@@ -28,9 +28,8 @@ pub fn parse(house: Sheet, text: Str) -> Document {
   Document { has_byte_order_mark: body.size < text.size, paragraphs }
 }
 
-// scan.position won't do, since it doesn't end a line at a CR.
 fn locate(mistake: Mistake, text: Str) -> CopyError {
-  before = text[..mistake.at].replace("\r\n", "\n").replace("\r", "\n")
+  before = document.with_lf_endings(text[..mistake.at])
   position = scan.position(before, before.size)
   CopyError { line: position.line, column: position.column, message: mistake.message }
 }

@@ -12,6 +12,9 @@ pub table Ending | text: Str {
   end_of_copy    | ""
 }
 
+// The standard library doesn't end a line at a CR, but copy and sheets do.
+pub fn with_lf_endings(text: Str) -> Text { text.replace("\r\n", "\n").replace("\r", "\n") }
+
 // Neighboring characters with the same look and the same character style.
 pub data Run { text: Text, look: Look, style: CharacterStyleId? }
 

@@ -1,5 +1,6 @@
 // Reads a house style sheet. README.md describes the format.
 import ./color
+import ./document
 import ./inheritance
 import ./look { Attribute, Formatting }
 import ./palette { Palette }
@@ -14,7 +15,7 @@ type Section { line: Int, kind: Kind, name: Text, entries: List<Entry> = [] }
 const based_on = "based on"
 
 pub fn parse(text: Str) -> Sheet {
-  sections = split_sections(text.trim_prefix("\u{FEFF}"))
+  sections = split_sections(document.with_lf_endings(text.trim_prefix(document.byte_order_mark)))
   colors = read_palette(sections)
   paragraphs = sections.filter(section => section.kind == :paragraph)
   characters = sections.filter(section => section.kind == :character)
