@@ -35,6 +35,9 @@ pub fn clean(house: Sheet, text: Str, settings: Settings) -> Cleaned {
     }
   }
 
+  // A suggestion is only listed if it has as many uses as were asked for.
+  claim before report.suggestion(_, listed, _) { listed.lines.size >= settings.suggest_at }
+
   original = copy_reader.parse(house, text)
   policy = settings.policy(house)
   restyled = fit.restyle_all(house, policy.snap(original))

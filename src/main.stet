@@ -64,6 +64,7 @@ fn deliver(out: Path?, text: Str) {
   claim never uses files except [io.save_or_print]
   claim io.save_or_print.calls.size == 1
   claim before io.save_or_print(target, _) { target == out }
+  claim if succeeds and out is none { io.printed() == text.bytes }
 
   io.save_or_print(out, add => add(text))
 }
@@ -91,14 +92,14 @@ fn unwritable(error: io.Error) -> Failure {
 }
 
 fn run(options: Options) {
-  // The files that were named are cleaned, with just the changes and tolerances that were asked
-  // for.
+  // The files that were named are cleaned, with just the settings that were asked for.
   claim before clean.clean(house, text, settings) {
     io.read_text(options.file.path(), _) returned text
       and (any io.read_text(path, _) returned sheet {
         path == options.styles.path() and sheet_reader.parse(sheet) returned house
       })
       and settings.snap == options.snap
+      and settings.suggest_at == options.suggest_at
       and settings.tolerance == Tolerance { size: options.size_within, color: options.color_within }
   }
 
@@ -113,6 +114,9 @@ fn run(options: Options) {
       any Stderr.write(bytes) returned :done { bytes == cleaned.report.bytes + ['\n'] }
     }
   }
+
+  // Nothing else is printed where the cleaned copy goes.
+  claim never uses Stdout except [deliver]
 
   // main blames an io.Error on the inputs, so nothing else may fail with one.
   claim if fails io.Error(_) { io.read_text failed _ }

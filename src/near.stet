@@ -156,6 +156,15 @@ pub spec fn lists_near_matches(
 pub fn find(house: Sheet, original: Document, tolerance: Tolerance) -> List<NearMatch> {
   claim lists_near_matches(result, house, original, tolerance)
 
+  // Each is said to be near just the house values that it's nearest to.
+  claim every miss in result {
+    every value: Value {
+      miss.nearest.has(value)
+        == (is_house_value(house, value)
+          and is_nearest(value, miss.found, house_values(house), tolerance))
+    }
+  }
+
   values = house_values(house)
   lines_by_value(original.paragraphs)
     .map((found, lines) => NearMatch { found, nearest: nearest(found, values, tolerance), lines })
