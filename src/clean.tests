@@ -78,6 +78,29 @@ test "with any sheet, --snap is like correcting just those values by hand" (
   expect result.report.lines()[0] == known.summary(job.text, result.text)
 }
 
+test "with any sheet, the tolerances decide what's reported and snapped" (seed: u64) {
+  // Eight steps of a channel are between 3.137254% and 3.137255%.
+  tolerance = each(
+    Tolerance { size: 0, color: 0 },
+    Tolerance { size: 0.25, color: 3.137254 },
+    Tolerance { size: 0.500001, color: 3.137255 },
+    Tolerance { size: 1000, color: 100 },
+  )
+  job = jobs.job(seed)
+  known = model.House {
+    ..model.house(job.sheet),
+    size_within: tolerance.size.units,
+    color_within: tolerance.color.units,
+  }
+
+  settings = Settings { tolerance, snap: [:everything], suggest_at: 3 }
+  result = clean(sheet_reader.parse(job.sheet), job.text, settings)
+  findings = known.findings(job.text, _ => true)
+  expect known.reported(result.report) == findings
+  expect known.lines(result.text)
+    == known.lines(job.text).map(line => known.restyled(line.corrected(findings)))
+}
+
 test "with any sheet, a suggestion recurs where it says, and saves an override for each use" (
   seed: u64,
 ) {

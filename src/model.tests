@@ -1,7 +1,7 @@
 // A slow, plain model of valid sheets and copy, written from README.md and NOTES.md. It calls none
 // of the program's code, so it notices a slip that the program's readers and its writer share.
 
-// Sizes and inks are in millionths.
+// Sizes, inks and tolerances are in millionths.
 pub type Value = font(Text) | size(Int) | weight(Int) | rgb(List<Int>) | cmyk(List<Int>)
 
 // Font, size, weight and color, in that order.
@@ -10,7 +10,13 @@ pub type Values = List<Value?>
 pub data Style { name: Text, values: Values }
 
 // The first character style has no name and sets nothing. It stands for text that has none.
-pub data House { colors: List<(Text, Value)>, paragraphs: List<Style>, characters: List<Style> }
+pub data House {
+  colors: List<(Text, Value)>,
+  paragraphs: List<Style>,
+  characters: List<Style>,
+  size_within: Int = 500_000,
+  color_within: Int = 3_000_000,
+}
 
 pub data Letter { char: Char, values: Values, style: Text }
 pub data Line { style: Text, letters: List<Letter> = [] }
@@ -227,22 +233,24 @@ pub fn House.summary(self, before: Str, after: Str) -> Text {
   "Overrides: {@override_count(before)} before, {@override_count(after)} after."
 }
 
-// The house values that this is a near match to, at the usual tolerances: none, or all the nearest.
+// The house values that this is a near match to: none, or all the nearest.
 pub fn House.nearest(self, found: Value) -> List<Value> {
   var values = Set.of(@colors.map(pair => pair.1))
   for style in @paragraphs + @characters { values.extend(style.values.filter_map(value => value)) }
   if values.has(found) { return [] }
 
-  near = values.keys().filter(value => gap(found, value) is not none)
-  near.filter(value => near.all(other => (gap(found, value) else 0) <= (gap(found, other) else 0)))
+  near = values.keys().filter(value => @gap(found, value) is not none)
+  near.filter(
+    value => near.all(other => (@gap(found, value) else 0) <= (@gap(found, other) else 0))
+  )
 }
 
-// It's none beyond half a point, or 3% of a channel or an ink.
-fn gap(a: Value, b: Value) -> Int? {
+// It's none beyond the tolerance.
+fn House.gap(self, a: Value, b: Value) -> Int? {
   (distance, limit) = match (a, b) {
-    (:size(x), :size(y)) => ((x - y).abs(), 500_000)
-    (:rgb(xs), :rgb(ys)) => (100 * widest(xs, ys), 3 * 255)
-    (:cmyk(xs), :cmyk(ys)) => (widest(xs, ys), 3_000_000)
+    (:size(x), :size(y)) => ((x - y).abs(), @size_within)
+    (:rgb(xs), :rgb(ys)) => (100_000_000 * widest(xs, ys), @color_within * 255)
+    (:cmyk(xs), :cmyk(ys)) => (widest(xs, ys), @color_within)
     else => return none
   }
 
