@@ -47,7 +47,7 @@ pub fn clean(house: Sheet, text: Str, settings: Settings) -> Cleaned {
   findings += misses.map(miss => report.near_match(house, miss, policy.replacement(miss.found)))
 
   suggestions = suggest.suggest(house, restyled, settings.suggest_at)
-  near_values = misses.map(miss => miss.found)
+  near_values = Set.of(misses.map(miss => miss.found))
   if not suggestions.is_empty() { findings.push("\nSuggested styles, to add to the sheet:") }
   for suggestion in suggestions {
     findings.push("\n" + report.suggestion(house, suggestion, near_values))

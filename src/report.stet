@@ -31,7 +31,7 @@ pub fn near_match(house: Sheet, miss: NearMatch, replacement: Value?) -> Text {
 }
 
 // A section that can be pasted into the style sheet as it is.
-pub fn suggestion(house: Sheet, suggested: Suggestion, near_values: [Value]) -> Text {
+pub fn suggestion(house: Sheet, suggested: Suggestion, near_values: Set<Value>) -> Text {
   (kind, use, uses) = match suggested.exception.base {
     :paragraph(_) => ("paragraph", "paragraph", "paragraphs")
     :character(_) => ("character", "stretch", "stretches")

@@ -11,7 +11,7 @@ fn restyled(styles: Sheet, text: Str) -> Document {
 fn suggested(text: Str, more_styles: Str = "") -> List<Text> {
   styles = house(more_styles)
   suggest(styles, restyled(styles, text), 3)
-    .map(suggestion => report.suggestion(styles, suggestion, []))
+    .map(suggestion => report.suggestion(styles, suggestion, Set()))
 }
 
 test "an exception has to recur" {
@@ -83,7 +83,7 @@ test "each suggestion can be added to the sheet, and saves an override for every
   overrides = report.override_count(house(), before)
   var sections = ""
   for suggestion in suggest(house(), before, 2) {
-    section = report.suggestion(house(), suggestion, [])
+    section = report.suggestion(house(), suggestion, Set())
     grown = house(section)
     expect suggestion.lines.size >= 2
     expect report.override_count(grown, restyled(grown, text)) <= overrides - suggestion.lines.size
