@@ -6,7 +6,16 @@
 - **What should happen to tags other than font, size, weight and color?** They're refused, since
   there's no telling what they do to a character's appearance.
 - **How are overrides counted?** One for each attribute of each stretch that its styles get wrong,
-  however long the stretch is. Counting characters, or tags, would sometimes pick other styles.
+  however long the stretch is. Counting characters, or tags, would sometimes pick other styles. A
+  cleaned line can even have more tags: `<size 24>a<size 7>b</size>c</size>` comes out with three.
+- **Does a blank line have a size?** A line ending has no look here, so tags around nothing else are
+  dropped, and a 24-point spacer line gets its paragraph style's size. If the layout program sizes a
+  blank line by its tags, they'd have to be kept.
+- **Should part of an exception earn a style?** An exception is all that a stretch overrides, so
+  Didot at four different sizes gets no suggestion. Counting each attribute too would suggest a
+  Didot style, which would leave the sizes as overrides.
+- **Which house color is nearest?** Only the channel or ink that differs most counts, so #666464 is
+  equally near #646464 and #686666, and isn't snapped. The other channels could settle such a tie.
 
 ## Rules that always hold
 1. Every character comes out as it went in, with exactly the font, size, weight and color it had.
@@ -17,6 +26,7 @@
 5. A suggested style is for an exception that really recurs, and adding it to the sheet really
    saves overrides.
 6. My copy and my style sheet are never overwritten, and I never get half an output file.
+7. If the cleaned copy or its report is lost, the command fails.
 
 ## Other rules
 - The applied paragraph style is kept in a tie even if another would need fewer character styles.
@@ -30,7 +40,8 @@
   cluttered part.
 - Spaces are characters too, and keep their formatting.
 - Names of fonts, styles and colors are compared exactly, so `futura` isn't `Futura`.
-- A size or an ink with more than six decimal places is refused, never rounded.
+- A comment in the sheet needs a line of its own. After a font's name, `#` is part of the name.
+- A size or an ink that needs more than six decimal places is refused, never rounded.
 - An RGB color is never equal to, or near, a CMYK one.
 - A color that has a house name is written by that name, or the first if it has several.
 - A value that's equally near two house values is reported, and isn't changed even on request.

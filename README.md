@@ -20,7 +20,8 @@ The cleaned copy goes to standard output:
     <para Body><size 7>Limit <char Strong>two</char> per customer.</size>
     <para Body><size 7>Prices may vary by store.</size>
 
-The report goes to standard error. Its suggestions can be pasted into the sheet as they are.
+The report goes to standard error. Its suggestions can be pasted at the end of the sheet as they are.
+Don't put one first, since untagged lines have the sheet's first paragraph style.
 
     Overrides: 17 before, 6 after.
     Not changed: size 13.9 is near 14 (line 2).
@@ -90,18 +91,23 @@ The house sizes and colors are the named colors, and every size and color that a
   a single nearest house value within the tolerance. It then becomes that value. Fonts and weights
   never change.
 - The report has a line for every near match, to a named color or to any style's size or color, and
-  it says truly whether that value was changed. The near matches and their line numbers are found
-  exactly. Spelling them out in the report is only tested.
+  it says truly whether that value was changed. The near matches, their nearest house values and
+  their line numbers are found exactly. Spelling them out in the report is only tested.
 - A suggestion is listed with at least as many uses as `--suggest-at` asks for. That those uses are
-  real, and that the style saves overrides, is only tested.
+  real, that the style saves overrides, and that anything is suggested at all, are only tested.
 
 These are proved too:
-- A style has what it sets itself, and inherits the rest from the style that it's based on. A
-  character style beats the paragraph style in just the attributes that it sets. Looking a style up,
-  for a tag or for `based on`, only finds one with exactly that name.
-- The command cleans the files that were named, with the `--snap` requests and tolerances that were
-  given. The only file that it writes is the output, after asking the system whether that's one of
-  the inputs. Reading the options, and that a save is all or nothing, are only tested.
+- Working out inheritance gives a style what it sets itself, and the rest from the style that it's
+  based on. That each named style in the sheet ends up with that result is only tested.
+- A character style beats the paragraph style in just the attributes that it sets. Looking a style
+  up, for a tag or for `based on`, only finds one with exactly that name.
+- The command cleans the files that were named, with the options that were given. Reading the
+  options is only tested.
+- The only file that it writes is the output, after asking the system whether that's one of the
+  inputs. That goes for standard output too, but not for standard error.
+- If cleaning ends with exit code 0, the whole report was written, and with no `--out`, exactly the
+  cleaned copy was printed. What a saved file holds, and that a save is all or nothing, are only
+  tested.
 
 **Checked on every run:** the cleaned copy is read back before it's written, and has to have the
 intended characters, looks and styles. If it doesn't, the program stops and writes nothing. That
@@ -116,6 +122,8 @@ the same reader as the input, so it can't notice a tag or a sheet that's misread
 - Which styles are suggested, and the rest of the report.
 
 The tests make up style sheets and cluttered copy, and compare the looks, styles, counts, near
-matches and suggestions with an independent model, at the default tolerances. They also check that
-cleaning twice changes nothing more, and that a crash or a failing disk leaves no half-written file.
-A catalog of 20,000 paragraphs, against 100 styles, takes about a second.
+matches and suggestions with an independent model. They also check that cleaning twice changes
+nothing more, and that a crash or a failing disk leaves no half-written file.
+
+A catalog of 20,000 paragraphs takes about a second against 50 styles of each kind, and 13 seconds
+against 200 of each, since every pair of styles is tried.
