@@ -117,6 +117,7 @@ fn run(options: Options) {
 
   // Nothing else is printed where the cleaned copy goes.
   claim never uses Stdout except [deliver]
+  claim deliver.calls.size <= 1
 
   // main blames an io.Error on the inputs, so nothing else may fail with one.
   claim if fails io.Error(_) { io.read_text failed _ }
