@@ -23,7 +23,7 @@ fn cleaned(job: Job, requests: List<Request> = []) -> Cleaned {
   clean(sheet_reader.parse(job.sheet), job.text, settings)
 }
 
-test "with any sheet, every character keeps its look" (seed: u64) {
+test "with any sheet, every character and blank line keeps its look" (seed: u64) {
   job = jobs.job(seed)
   known = model.house(job.sheet)
   expect known.appearance(cleaned(job).text) == known.appearance(job.text)

@@ -23,6 +23,13 @@ const ends_text = ascii_set("<\r\n")
 const ends_tag = ascii_set("<>\r\n")
 
 pub fn parse(house: Sheet, text: Str) -> Document {
+  // No line is without a look, so what's claimed of looks leaves no line out.
+  claim if succeeds {
+    every paragraph in result.paragraphs {
+      paragraph.ending == :end_of_copy or not paragraph.runs.is_empty()
+    }
+  }
+
   body = text.trim_prefix(document.byte_order_mark)
   paragraphs = read_paragraphs(house, body) catch mistake { fail locate(mistake, body) }
   Document { has_byte_order_mark: body.size < text.size, paragraphs }

@@ -101,20 +101,29 @@ fn styles(edit rng: Rng, kind: Str, names: [Text], choices: [List<Tag>]) -> List
 
 fn cluttered(edit rng: Rng, paragraphs: [Text], openings: [Tag]) -> Text {
   var text = "", open = List<Tag>()
-  for line in 0..4 {
+  for line in 0..6 {
     if line > 0 { text.add(one_of(edit rng, endings)) }
-    if rng.below(3) > 0 { text.add("<para {one_of(edit rng, paragraphs)}>") }
+    is_blank = rng.below(3) == 0
+    var pieces = List<Text>()
     for _ in 0..rng.below(7) {
       if rng.below(6) < open.size {
-        text.add("</{open.remove(rng.below(open.size)).name}>")
+        pieces.push("</{open.remove(rng.below(open.size)).name}>")
       } else {
         tag = one_of(edit rng, openings)
-        text.add("<{tag.name} {tag.argument}>")
+        pieces.push("<{tag.name} {tag.argument}>")
         open.push(tag)
       }
 
-      text.add(one_of(edit rng, words))
+      if not is_blank { pieces.push(one_of(edit rng, words)) }
     }
+
+    // With no text to come before, <para> can go anywhere among the other tags.
+    place = if is_blank { rng.below(pieces.size + 1) } else { 0 }
+    if rng.below(3) > 0 {
+      pieces.insert(place, "<para {one_of(edit rng, paragraphs)}>")
+    }
+
+    text.add(pieces.join(""))
   }
 
   for tag in open { text.add("</{tag.name}>") }

@@ -18,7 +18,8 @@ pub data House {
   color_within: Int = 3_000_000,
 }
 
-pub data Letter { char: Char, values: Values, style: Text }
+// A blank line has one letter, with no char.
+pub data Letter { char: Char?, values: Values, style: Text }
 pub data Line { style: Text, letters: List<Letter> = [] }
 
 type Section { kind: Text, name: Text, entries: List<(Text, Text)> = [] }
@@ -123,8 +124,10 @@ fn House.styled(self, paragraph: Str, character: Str) -> Values {
 
 pub fn House.lines(self, text: Str) -> List<Line> {
   var result = List<Line>(), open = List<(Text, Text)>()
-  for source in text.replace("\r\n", "\n").replace("\r", "\n").split('\n') {
+  sources = text.replace("\r\n", "\n").replace("\r", "\n").split('\n').list()
+  for index, source in sources {
     var line = Line { style: @paragraphs[0].name }, tag: Text? = none
+    var after_last_opening: List<(Text, Text)>? = none
     for char in source.chars {
       if tag is none and char == '<' {
         tag = ""
@@ -135,7 +138,12 @@ pub fn House.lines(self, text: Str) -> List<Line> {
         whole = tag.take() else panic("a tag is being read")
         (name, argument) = whole.cut(' ')
         if argument is some(value) {
-          if name == "para" { line.style = value } else { open.push((name, value)) }
+          if name == "para" {
+            line.style = value
+          } else {
+            open.push((name, value))
+            after_last_opening = open
+          }
         } else {
           open.remove(open.find_last_where(pair => pair.0 == name[1..]) else panic("it isn't open"))
         }
@@ -144,13 +152,18 @@ pub fn House.lines(self, text: Str) -> List<Line> {
       }
     }
 
+    has_ending = index + 1 < sources.size
+    if has_ending and line.letters.is_empty() {
+      line.letters.push(@letter(none, line.style, after_last_opening else open))
+    }
+
     result.push(line)
   }
 
   result
 }
 
-fn House.letter(self, char: Char, paragraph: Str, open: [(Text, Text)]) -> Letter {
+fn House.letter(self, char: Char?, paragraph: Str, open: [(Text, Text)]) -> Letter {
   var style = ""
   for (name, value) in open {
     if name == "char" { style = value }
@@ -159,7 +172,7 @@ fn House.letter(self, char: Char, paragraph: Str, open: [(Text, Text)]) -> Lette
   Letter { char, values: @with_settings(@styled(paragraph, style), open), style }
 }
 
-pub fn House.appearance(self, text: Str) -> List<List<(Char, Values)>> {
+pub fn House.appearance(self, text: Str) -> List<List<(Char?, Values)>> {
   @lines(text).map(line => line.letters.map(each => (each.char, each.values)))
 }
 
