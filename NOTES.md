@@ -8,9 +8,6 @@
 - **How are overrides counted?** One for each attribute of each stretch that its styles get wrong,
   however long the stretch is. Counting characters, or tags, would sometimes pick other styles. A
   cleaned line can even have more tags: `<size 24>a<size 7>b</size>c</size>` comes out with three.
-- **Does a blank line have a size?** A line ending has no look here, so tags around nothing else are
-  dropped, and a 24-point spacer line gets its paragraph style's size. If the layout program sizes a
-  blank line by its tags, they'd have to be kept.
 - **Should part of an exception earn a style?** An exception is all that a stretch overrides, so
   Didot at four different sizes gets no suggestion. Counting each attribute too would suggest a
   Didot style, which would leave the sizes as overrides.
@@ -18,7 +15,8 @@
   equally near #646464 and #686666, and isn't snapped. The other channels could settle such a tie.
 
 ## Rules that always hold
-1. Every character comes out as it went in, with exactly the font, size, weight and color it had.
+1. Every character and every blank line comes out as it went in, with exactly the font, size, weight
+   and color it had, apart from near matches that I asked to change.
 2. No other choice of house styles would need fewer overrides.
 3. When styles fit equally well, the one that I already applied is kept.
 4. A near match to a house color or size is reported. It's changed only if I ask, and then only to
@@ -38,7 +36,9 @@
   look and the same applied style. Looks are taken after `--snap`.
 - In the report's count of overrides, a stretch that's tagged in several ways counts as its most
   cluttered part.
-- Spaces are characters too, and keep their formatting.
+- Spaces are characters too, and keep their formatting. A line of spaces isn't blank.
+- A blank line's look is worked out under the line's own paragraph style, even if `<para>` comes
+  after its other tags.
 - Names of fonts, styles and colors are compared exactly, so `futura` isn't `Futura`.
 - A comment in the sheet needs a line of its own. After a font's name, `#` is part of the name.
 - A size or an ink that needs more than six decimal places is refused, never rounded.

@@ -1,8 +1,9 @@
 # styleclean
 
 Replaces piles of manual formatting in tagged advertising copy with named styles from a house style
-sheet. Every character keeps exactly the font, size, weight and color that it had. It also reports
-near matches to house sizes and colors, and suggests styles for exceptions that keep recurring.
+sheet. Every character and blank line keeps exactly the font, size, weight and color that it had. It
+also reports near matches to house sizes and colors, and suggests styles for exceptions that keep
+recurring.
 
 ## Running it
 
@@ -71,6 +72,14 @@ A manual tag beats the character style, which beats the paragraph style. Tags ma
 run on into later lines, and a closing tag ends the latest open tag of its kind. A tag that's
 unknown or never closed is refused, with its line and column.
 
+A *blank line* has a line ending and no characters. It has the look and character style that a
+character would have just after the line's last opening tag, not counting `<para>`, or at the line's
+end if it has no such tag. So `<size 36></size>` is a 36-point spacer, and a blank line inside small
+print is small too. It's one stretch, and is treated like any other. It's written as a line of one
+character would be, without the character, but is left bare if it needs no tags and has the sheet's
+first paragraph style. Tags around nothing are dropped on a line that has text, and after the copy's
+last line ending.
+
 ## The style sheet
 
 [examples/house.styles](examples/house.styles) shows the whole format: a `[colors]` section, and a
@@ -84,6 +93,7 @@ The house sizes and colors are the named colors, and every size and color that a
 
 **Proved,** for any sheet and any copy, once they've been read:
 - Every character, line ending and byte order mark stays. With no `--snap`, so does every look.
+- Every blank line has a look, and the other rules in this list cover it as they do a character.
 - No other choice of paragraph and character styles would need fewer overrides, counting one for
   each attribute of each stretch that its styles get wrong. An applied style only gives way to one
   that needs strictly fewer.
@@ -110,13 +120,13 @@ These are proved too:
   tested.
 
 **Checked on every run:** the cleaned copy is read back before it's written, and has to have the
-intended characters, looks and styles. If it doesn't, the program stops and writes nothing. That
-check, and no proof of the writer, is what carries the rules above over to the written text. It uses
-the same reader as the input, so it can't notice a tag or a sheet that's misread.
+intended characters, blank lines, looks and styles. If it doesn't, the program stops and writes
+nothing. That check, and no proof of the writer, is what carries the rules above over to the written
+text. It uses the same reader as the input, so it can't notice a tag or a sheet that's misread.
 
 **Only tested:**
 - Reading the copy and the sheet, including what each spelling of a size, a weight or a color means,
-  and which tags apply to a character.
+  and which tags apply to a character or a blank line.
 - That the writer leaves out needless tags, and that the read-back check never has to stop it.
 - Ties between styles that weren't applied, and the report's counts of overrides.
 - Which styles are suggested, and the rest of the report.

@@ -1,4 +1,5 @@
-// Reads tagged copy, and works out how each character looks. README.md describes the tags.
+// Reads tagged copy, and works out how each character and blank line looks. README.md describes the
+// tags.
 import scan
 import ./document { Document, Ending, Paragraph, Run }
 import ./look { Attribute, Formatting, Value }
@@ -15,6 +16,9 @@ type OpenTags {
   styles: List<Open<CharacterStyleId>> = [],
   manual: Map<Attribute, List<Open<Value>>> = Map(),
 }
+
+// What the open tags do to a character at one place in the copy.
+type Effect { style: CharacterStyleId?, manual: Formatting }
 
 type Tag { name: Str, argument: Str, is_closing: Bool, at: Size }
 type Mistake { at: Size, message: Text }
@@ -53,15 +57,17 @@ fn read_paragraphs(house: Sheet, text: Str) -> List<Paragraph> {
 
 fn read_paragraph(house: Sheet, edit scanner: scan.Scanner, edit open: OpenTags) -> Paragraph {
   var named: ParagraphStyleId? = none, runs = List<Run>()
+  var after_last_opening: Effect? = none  // This is only needed if the line turns out to be blank.
   loop {
     style = named else house.default_style()
     text = if scanner.eat("<<") { "<" } else { scanner.eat_until_one_of(ends_text) }
     if not text.is_empty() {
-      document.add_run(edit runs, open.run(house, style, text))
+      document.add_run(edit runs, open.effect().run(house, style, text))
     } else if scanner.peek_byte() == '<' {
       tag = read_tag(edit scanner)
       if tag.name != "para" {
         open.apply(house, tag)
+        if runs.is_empty() and not tag.is_closing { after_last_opening = open.effect() }
       } else if tag.is_closing or named is not none or not runs.is_empty() {
         fail tag.mistake("a line has one <para> tag, before its text, and doesn't close it")
       } else {
@@ -69,7 +75,12 @@ fn read_paragraph(house: Sheet, edit scanner: scan.Scanner, edit open: OpenTags)
           else fail tag.mistake("there's no paragraph style \"{tag.argument}\"")
       }
     } else {
-      return Paragraph { style, runs, ending: read_ending(edit scanner) }
+      ending = read_ending(edit scanner)
+      if runs.is_empty() and ending != :end_of_copy {
+        runs.push((after_last_opening else open.effect()).run(house, style, ""))
+      }
+
+      return Paragraph { style, runs, ending }
     }
   }
 }
@@ -118,14 +129,17 @@ fn close<T>(edit stack: List<Open<T>>, tag: Tag) {
   if stack.pop() is none { fail tag.mistake("no <{tag.name}> is open here") }
 }
 
-fn OpenTags.run(self, house: Sheet, paragraph: ParagraphStyleId, text: Str) -> Run {
+fn OpenTags.effect(self) -> Effect {
   var manual = Formatting {}
   for _, stack in @manual {
     if stack.last() is some(innermost) { manual.set(innermost.value) }
   }
 
-  style = @styles.last()?.value
-  Run { text, look: house.look(paragraph, style).formatted(manual), style }
+  Effect { style: @styles.last()?.value, manual }
+}
+
+fn Effect.run(self, house: Sheet, paragraph: ParagraphStyleId, text: Str) -> Run {
+  Run { text, look: house.look(paragraph, @style).formatted(@manual), style: @style }
 }
 
 // The offset of the first tag that's still open.

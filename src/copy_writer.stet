@@ -16,22 +16,24 @@ pub fn write(house: Sheet, wanted: Document) -> Text {
   out
 }
 
-// Whether the text has just the document's characters, with their looks and styles.
+// Whether the text has just the document's characters and blank lines, with their looks and styles.
 fn reads_back(house: Sheet, text: Str, wanted: Document) -> Bool {
   found = copy_reader.parse(house, text) catch _ { return false }
   found == wanted
 }
 
 fn write_paragraph(edit out: Text, house: Sheet, paragraph: Paragraph) {
-  // A blank line stays bare, unless its LF would then join the CR before it.
-  is_bare = paragraph.runs.is_empty()
+  needed = paragraph.runs.map(run => tags_for(house, paragraph.style, run))
+
+  // A blank line that needs no tags stays bare, unless its LF would then join the CR before it.
+  is_bare = paragraph.runs.all(run => run.text.is_empty())
+    and needed.all(tags => tags.is_empty())
     and paragraph.style == house.default_style()
     and not (out.ends_with("\r") and paragraph.ending == :lf)
   if not is_bare {
     out.add("<para {house.paragraph_styles[paragraph.style].name}>")
   }
 
-  needed = paragraph.runs.map(run => tags_for(house, paragraph.style, run))
   var open = List<Tag>()
   for at, run in paragraph.runs {
     close_others(edit out, edit open, needed[at])

@@ -23,6 +23,12 @@ test "line endings, blank lines and a byte order mark are kept" {
   expect rewritten(text) == text
 }
 
+test "the check refuses a blank line that has lost its look" {
+  wanted = copy_reader.parse(house(), "<size 36></size>\n")
+  expect reads_back(house(), "<size 36>\n</size>", wanted)
+  expect not reads_back(house(), each("\n", "<para Body>\n", "<size 36> </size>\n"), wanted)
+}
+
 test "the check refuses text that differs in any way" {
   wanted = copy_reader.parse(house(), "<size 9>ab</size>\n")
   expect reads_back(house(), "<size 9>a</size><size 9.0>b</size>\n", wanted)

@@ -15,7 +15,8 @@ pub table Ending | text: Str {
 // The standard library doesn't end a line at a CR, but copy and sheets do.
 pub fn with_lf_endings(text: Str) -> Text { text.replace("\r\n", "\n").replace("\r", "\n") }
 
-// Neighboring characters with the same look and the same character style.
+// Neighboring characters with the same look and the same character style. A blank line has one
+// run, and that's the only kind with no text.
 pub data Run { text: Text, look: Look, style: CharacterStyleId? }
 
 // One line of the copy.
@@ -24,8 +25,8 @@ pub data Paragraph { style: ParagraphStyleId, runs: List<Run>, ending: Ending }
 // The last paragraph, which may be empty, is the only one that ends with :end_of_copy.
 pub data Document { has_byte_order_mark: Bool, paragraphs: List<Paragraph> }
 
-// One byte of text, with its look and its character style.
-pub spec data Letter { byte: u8, look: Look, style: CharacterStyleId? }
+// One byte of text, with its look and its character style. A blank line is one letter with no byte.
+pub spec data Letter { byte: u8?, look: Look, style: CharacterStyleId? }
 
 // Claims are about letters, so that it doesn't matter how the text is split into runs.
 pub spec fn letters(runs: [Run]) -> [Letter] {
@@ -34,6 +35,10 @@ pub spec fn letters(runs: [Run]) -> [Letter] {
 }
 
 spec fn painted(run: Run) -> [Letter] {
+  if run.text.is_empty() {
+    return [Letter { byte: none, look: run.look, style: run.style }]
+  }
+
   run.text.bytes.map(byte => Letter { byte, look: run.look, style: run.style })
 }
 
@@ -60,7 +65,7 @@ pub spec fn each_letter(before: [Run], after: [Run], rule: fn(Letter, Letter) ->
 pub proof fn run_by_run(before: [Run], after: [Run], rule: fn(Letter, Letter) -> Bool) {
   require after.size == before.size
   require every at, run in after {
-    run.text == before[at].text and every byte: u8 {
+    run.text == before[at].text and every byte: u8? {
       rule(
         Letter { byte, look: before[at].look, style: before[at].style },
         Letter { byte, look: run.look, style: run.style },
@@ -77,6 +82,9 @@ pub proof fn run_by_run(before: [Run], after: [Run], rule: fn(Letter, Letter) ->
 
 // Adds a run, or extends the last one if nothing sets them apart.
 pub fn add_run(edit runs: List<Run>, take run: Run) {
+  // A blank line's run has no neighbors.
+  require runs.is_empty() or not (run.text.is_empty() or runs[runs.size - 1].text.is_empty())
+
   claim letters(runs) == letters(old runs) + painted(old run)
   claim stretch_looks(runs) == stretch_looks(old runs + [old run])
 

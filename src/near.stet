@@ -126,7 +126,7 @@ pub spec fn is_near_match(found: Value, house: Sheet, tolerance: Tolerance) -> B
   }
 }
 
-// Some text on this line, counting from 1, has that size or color.
+// This line, counting from 1, has that size or color in its text, or is blank and has it.
 pub spec fn is_on_line(value: Value, paragraphs: [Paragraph], line: Int) -> Bool {
   1 <= line <= paragraphs.size and shows(paragraphs[line - 1].runs, value)
 }
