@@ -54,6 +54,16 @@ for input in ad house; do
   done
 done
 
+# So can standard error, and then there's nowhere to complain.
+cp ad ad.before
+cp house house.before
+for redirect in '2>> house' '2<> ad' '>> ad 2>&1'; do
+  expect_exit 2 sh -c "\"\$0\" -s house ad $redirect" "$PROGRAM"
+  cmp ad.before ad
+  cmp house.before house
+  cmp /dev/null out
+done
+
 # Here the shell has already emptied the copy, which mustn't pass for a success.
 cp ad emptied
 expect_exit 2 sh -c '"$0" -s house emptied > emptied' "$PROGRAM"
