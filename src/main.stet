@@ -58,6 +58,28 @@ claim before deliver(out, _) {
   }
 }
 
+// Nothing goes to standard error until it's been found not to be an input, unless the command line
+// can't be understood.
+claim never uses Log except [cli.report, io.report, Stderr.write]
+claim before cli.report(_) { cli.read<Options> never returned _ }
+claim before io.report(_, _) { inputs_are_clear_of_messages() }
+claim before Stderr.write(_) { inputs_are_clear_of_messages() }
+
+spec fn inputs_are_clear_of_messages() -> Bool {
+  any cli.read<Options>(_, _, _, _, _) returned options {
+    is_clear_of_messages(options.file.path()) and is_clear_of_messages(options.styles.path())
+  }
+}
+
+// Only a file can be harmed, and a path that can't be examined can't be compared.
+spec fn is_clear_of_messages(file: Path) -> Bool {
+  io.is_same_file(file, standard_error) returned false
+    or io.is_same_file(file, standard_error) failed _
+    or any io.stat(path) returned found { path == standard_error and found?.kind != :file }
+}
+
+const standard_error: Path = "/dev/stderr"
+
 fn destination(out: Path?) -> Path { out else "/dev/stdout" }
 
 fn deliver(out: Path?, text: Str) {
