@@ -1,6 +1,11 @@
 # Notes
 
 ## Open questions
+- **May the program have the right to read any file, to close one gap in rule 6?** With
+  `-o . 2>> house`, where the sheet is a link that leads out of that folder, the limits in
+  package.stet keep it from following the link, and the runtime's complaint is added to the sheet.
+  `-o /dev` does the same. It takes an `--out` that's a folder, which can never succeed, so the
+  limits stay narrow.
 - **Which tag language does the copy come in?** SPEC.md names none, so the program has a small one
   of its own, and a style sheet format to match. It doesn't read any layout program's export.
 - **What should happen to tags other than font, size, weight and color?** They're refused, since
@@ -23,7 +28,8 @@
    the nearest house value.
 5. A suggested style is for an exception that really recurs, and adding it to the sheet really
    saves overrides.
-6. My copy and my style sheet are never overwritten, and I never get half an output file.
+6. Once it has understood the command line, the program never writes a byte to my copy or my sheet.
+   I never get half an output file.
 7. If the cleaned copy or its report is lost, the command fails.
 
 ## Other rules

@@ -50,9 +50,19 @@ A *stretch* is all the neighboring characters of a paragraph that look the same.
 Standard output can't be one of the inputs either. But after `> copy.txt`, the shell empties that
 file before the command starts, and the command can only complain.
 
-The exit code is 0 on success, 1 for a mistake in the copy or the sheet, 2 for a wrong option or a
-file that can't be read as UTF-8, and 3 if the cleaned copy or the report can't be written. The report
-comes last, so the copy may be saved without it. It's 141 if the copy is piped to a closed reader.
+If standard error is the copy or the sheet, by any name, the command exits with 2 and writes nothing
+anywhere, whatever else is wrong. It's silent because a message would go into that very file.
+Terminals, pipes and `/dev/null` don't count. There are limits:
+- After `2> copy.txt`, the shell empties the file before the command starts.
+- A command line that can't be understood may still be complained of, and `--help` is printed
+  wherever it's sent.
+- If `--out` names a folder by mistake, and an input or `/dev/stderr` is reached by a link that
+  leads out of that folder, the command may not follow the link, and complains of that.
+
+The exit code is 0 on success, 1 for a mistake in the copy or the sheet, 2 for a wrong option or
+redirection or a file that can't be read as UTF-8, and 3 if the cleaned copy or the report can't be
+written. The report comes last, so the copy may be saved without it. It's 141 if the copy is piped
+to a closed reader.
 
 ## Tagged copy
 
@@ -114,7 +124,10 @@ These are proved too:
 - The command cleans the files that were named, with the options that were given. Reading the
   options is only tested.
 - The only file that it writes is the output, after asking the system whether that's one of the
-  inputs. That goes for standard output too, but not for standard error.
+  inputs. That goes for standard output too.
+- Once the command line is understood, it writes no report or message without first asking the
+  system whether standard error is the copy or the sheet, and none if it's told so. If the system
+  can't tell, it goes ahead. That the silent exit has code 2 is only tested.
 - If cleaning ends with exit code 0, the whole report was written, and with no `--out`, exactly the
   cleaned copy was printed. What a saved file holds, and that a save is all or nothing, are only
   tested.

@@ -96,6 +96,13 @@ fn would_overwrite(input: Path, out: Path?) -> Bool {
     and (out is not none or io.stat(destination(out))?.kind == :file)
 }
 
+// Whether standard error is this very file. A terminal, a pipe or a device doesn't count.
+fn gets_messages(file: Path) -> Bool {
+  // A path that can't be examined can't be read or saved either, and is complained of then.
+  is_same = io.is_same_file(file, standard_error) catch _ { false }
+  is_same and ((io.stat(standard_error)?.kind == :file) catch _ { true })
+}
+
 fn read_input(input: Path, out: Path?) -> Text {
   text = io.read_text(input)
 
@@ -175,6 +182,12 @@ fn main() -> u8 {
   claim if run failed _ { result != 0 }
 
   options = cli.read<Options>("styleclean") catch e { return cli.report(e) }
+
+  // Even a complaint would damage the input.
+  if gets_messages(options.file.path()) or gets_messages(options.styles.path()) {
+    return Problem.bad_argument.exit_code
+  }
+
   run(options) catch e {
     return match e {
       Failure(stop) => report_error(stop.problem, stop.message)

@@ -37,7 +37,7 @@ done
 
 as_either '/dev/stdin < input 2>> input'
 
-for out in saved input link missing/saved loop . /dev /dev/stdout /dev/stderr; do
+for out in saved input link missing/saved loop . folder /dev/stdout /dev/stderr; do
   as_either "input -o $out 2>> input"
   as_either "link -o $out 2>> input"
 done

@@ -71,6 +71,15 @@ expect_exit 2 sh -c '"$0" -s house emptied > emptied' "$PROGRAM"
 # A device, such as a terminal, can be read and written with no harm.
 expect_exit 0 sh -c '"$0" -s house /dev/null > /dev/null' "$PROGRAM"
 
+expect_exit 0 sh -c '"$0" -s house /dev/null 2> /dev/null' "$PROGRAM"
+
+# The copy and the report can share a file or a pipe.
+{ cat expected; echo 'Overrides: 1 before, 0 after.'; } > expected-both
+for ending in '> both 2>&1' '2>&1 | cat > both'; do
+  expect_exit 0 sh -c "\"\$0\" -s house ad $ending" "$PROGRAM"
+  diff expected-both both
+done
+
 expect_exit 2 "$PROGRAM" -s house missing
 expect_text err 'no such file or folder'
 
