@@ -64,6 +64,10 @@ for redirect in '2>> house' '2<> ad' '>> ad 2>&1'; do
   cmp /dev/null out
 done
 
+# Saving the copy would replace the file that the report goes to.
+expect_exit 2 sh -c '"$0" -s house ad -o clean 2> clean' "$PROGRAM"
+echo 'styleclean: --out would overwrite the report' | diff - clean
+
 # Here the shell has already emptied the copy, which mustn't pass for a success.
 cp ad emptied
 expect_exit 2 sh -c '"$0" -s house emptied > emptied' "$PROGRAM"
