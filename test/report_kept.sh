@@ -1,0 +1,45 @@
+#!/bin/sh
+# Wherever --out and standard error lead, a run keeps both the copy and the report, or saves nothing.
+set -eu
+
+printf '[paragraph Body]\nfont = Garamond\nsize = 10\nweight = regular\ncolor = #000\n' > house
+echo a > ad
+cleaned='<para Body>a'
+report='Overrides: 0 before, 0 after.'
+refusal='styleclean: --out would overwrite the report'
+ln -s log link
+ln -s /dev/stderr stream-link
+
+# Takes the end of a command line, its exit code, and the lines that the file named log should have.
+expect_log() {
+  ending=$1 expected_code=$2
+  shift 2
+  echo earlier > log
+  ln -f log hard-link
+  code=0
+  sh -c "\"\$0\" -s house ad $ending" "$PROGRAM" > out || code=$?
+  if [ "$code" != "$expected_code" ] || [ -s out ] || ! printf '%s\n' "$@" | cmp -s - log; then
+    echo "$ending: it exited with $code, and left: $(cat log out)"
+    exit 1
+  fi
+}
+
+for name in log ./log "$PWD/log" link hard-link; do
+  expect_log "-o '$name' 2> log" 2 "$refusal"
+  expect_log "-o '$name' 2>> log" 2 earlier "$refusal"
+  expect_log "-o '$name' > log 2>&1" 2 "$refusal"
+  expect_log "-o log 2> '$name'" 2 "$refusal"
+  cmp log hard-link
+done
+
+# A stream is written in order, and isn't replaced.
+for name in /dev/stdout /dev/stderr /dev/fd/1 /dev/fd/2 stream-link; do
+  expect_log "-o $name > log 2>&1" 0 "$cleaned" "$report"
+  expect_log "-o $name 2>&1 | cat > log" 0 "$cleaned" "$report"
+done
+
+expect_log '-o /dev/null 2> log' 0 "$report"
+expect_log '-o /dev/null 2> /dev/null' 0 earlier
+expect_log '-o log 2> /dev/null' 0 "$cleaned"
+expect_log '-o saved 2> log' 0 "$report"
+echo "$cleaned" | cmp - saved
