@@ -54,6 +54,8 @@
 - `--snap` with a value that isn't a near match in this copy does nothing.
 - Line endings (LF, CR LF or CR) and a byte order mark in the copy are kept. A sheet may have any of
   them too.
+- `--out` can't be standard error's file by any name, links included. But `/dev/stdout`,
+  `/dev/stderr`, `/dev/fd/N` and a link straight to one are streams, so they can share its file.
 - Each cleaned line with text names its paragraph style and closes its own tags. Neighboring
   stretches share a tag that they both need.
 - An override that runs through enough whole paragraphs is suggested as a paragraph style, and any

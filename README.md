@@ -41,7 +41,7 @@ A *stretch* is all the neighboring characters of a paragraph that look the same.
 | Option | What it does |
 |-|-|
 | `-s`, `--styles SHEET` | Names the house style sheet. It's required. |
-| `-o`, `--out FILE` | Saves the cleaned copy, all or nothing. It can't be one of the inputs. |
+| `-o`, `--out FILE` | Saves the cleaned copy, all or nothing. It can't be one of the inputs, or the file that the report goes to. |
 | `--snap WHAT` | Changes near matches: `all`, `sizes`, `colors`, or one value from the report, such as `13.9` or `'#C9112E'`. It can be repeated. |
 | `--size-within POINTS` | How far from a house size is near. The default is 0.5. |
 | `--color-within PERCENT` | How far from a house color is near, in every channel or ink. The default is 3. |
@@ -58,6 +58,10 @@ Terminals, pipes and `/dev/null` don't count. There are limits:
   wherever it's sent.
 - If `--out` names a folder by mistake, and an input or `/dev/stderr` is reached by a link that
   leads out of that folder, the command may not follow the link, and complains of that.
+
+So that the report isn't lost, `-o clean 2> clean` is refused with a message and exit code 2, and
+nothing is saved. To get the cleaned copy and the report in one file, write `> both 2>&1`. With
+`> both 2> both`, one overwrites the other, and the command can't tell.
 
 The exit code is 0 on success, 1 for a mistake in the copy or the sheet, 2 for a wrong option or
 redirection or a file that can't be read as UTF-8, and 3 if the cleaned copy or the report can't be
@@ -128,6 +132,8 @@ These are proved too:
 - Once the command line is understood, it writes no report or message without first asking the
   system whether standard error is the copy or the sheet, and none if it's told so. If the system
   can't tell, it goes ahead. That the silent exit has code 2 is only tested.
+- It asks the same of `--out`, and doesn't save over the file that the report goes to. A stream such
+  as `/dev/stdout` is let off, and telling which paths are streams is only tested.
 - If cleaning ends with exit code 0, the whole report was written, and with no `--out`, exactly the
   cleaned copy was printed. What a saved file holds, and that a save is all or nothing, are only
   tested.

@@ -1,5 +1,6 @@
 // The command: reads the arguments and the files, and writes the cleaned copy and the report.
 import cli
+import file_details
 import io
 import system
 import unix { Stderr }
@@ -65,6 +66,11 @@ claim before cli.report(_) { cli.read<Options> never returned _ }
 claim before io.report(_, _) { inputs_are_clear_of_messages() }
 claim before Stderr.write(_) { inputs_are_clear_of_messages() }
 
+// Nor is the cleaned copy saved over the file that the report goes to.
+claim before deliver(out, _) {
+  if out is some(file) { is_clear_of_messages(file) or is_stream(file) returned true }
+}
+
 spec fn inputs_are_clear_of_messages() -> Bool {
   any cli.read<Options>(_, _, _, _, _) returned options {
     is_clear_of_messages(options.file.path()) and is_clear_of_messages(options.styles.path())
@@ -101,6 +107,17 @@ fn gets_messages(file: Path) -> Bool {
   // A path that can't be examined can't be read or saved either, and is complained of then.
   is_same = io.is_same_file(file, standard_error) catch _ { false }
   is_same and ((io.stat(standard_error)?.kind == :file) catch _ { true })
+}
+
+// Whether the path names an open stream, or is a link to such a name. That's written in order, and
+// isn't replaced, even if it leads to a file.
+fn is_stream(path: Path) -> Bool {
+  target = file_details.link_target(path) catch _ { [] }  // Most paths aren't links.
+  [path.display(), target.utf8_lossy()].any(name => {
+    name is "/dev/stdout" | "/dev/stderr"
+      or name.starts_with("/dev/fd/")
+      or name.starts_with("/proc/self/fd/")
+  })
 }
 
 fn read_input(input: Path, out: Path?) -> Text {
@@ -154,6 +171,10 @@ fn run(options: Options) {
   out = options.out?.path()
   sheet_text = read_input(options.styles.path(), out)
   copy_text = read_input(options.file.path(), out)
+
+  if out is some(file) and gets_messages(file) and not is_stream(file) {
+    fail failure(:bad_argument, "--out would overwrite the report")
+  }
 
   house = sheet_reader.parse(sheet_text) catch e {
     fail failure(:bad_content, "{options.styles.text()}:{e.line}: {e.message}")
