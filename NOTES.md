@@ -6,18 +6,6 @@
   package.stet keep it from following the link, and the runtime's complaint is added to the sheet.
   `-o /dev` does the same. It takes an `--out` that's a folder, which can never succeed, so the
   limits stay narrow.
-- **Which tag language does the copy come in?** SPEC.md names none, so the program has a small one
-  of its own, and a style sheet format to match. It doesn't read any layout program's export.
-- **What should happen to tags other than font, size, weight and color?** They're refused, since
-  there's no telling what they do to a character's appearance.
-- **How are overrides counted?** One for each attribute of each stretch that its styles get wrong,
-  however long the stretch is. Counting characters, or tags, would sometimes pick other styles. A
-  cleaned line can even have more tags: `<size 24>a<size 7>b</size>c</size>` comes out with three.
-- **Should part of an exception earn a style?** An exception is all that a stretch overrides, so
-  Didot at four different sizes gets no suggestion. Counting each attribute too would suggest a
-  Didot style, which would leave the sizes as overrides.
-- **Which house color is nearest?** Only the channel or ink that differs most counts, so #666464 is
-  equally near #646464 and #686666, and isn't snapped. The other channels could settle such a tie.
 
 ## Rules that always hold
 1. Every character and every blank line comes out as it went in, with exactly the font, size, weight
@@ -33,6 +21,17 @@
 7. If the cleaned copy or its report is lost, the command fails.
 
 ## Other rules
+The owner has decided these four:
+- The program keeps its own tag language, and refuses tags that it doesn't know. It doesn't read any
+  layout program's export.
+- An override is one attribute of one stretch, however long, even where that leaves more tags. So
+  `<size 24>a<size 7>b</size>c</size>` comes out with three.
+- A suggested style does away with a whole exception, which is all that a stretch overrides. Part of
+  one earns nothing, so Didot at four different sizes gets no suggestion.
+- Only the channel or ink that differs most decides which color is nearest. A tie is reported and
+  never changed, so #666464 stays if #646464 and #686666 are both house colors.
+
+The rest are the program's own:
 - The applied paragraph style is kept in a tie even if another would need fewer character styles.
   Text with no character style keeps none in a tie.
 - Between new paragraph styles that fit equally well, the one that changes the fewest character
