@@ -1,11 +1,7 @@
 # Notes
 
 ## Open questions
-- **May the program have the right to read any file, to close one gap in rule 6?** With
-  `-o . 2>> house`, where the sheet is a link that leads out of that folder, the limits in
-  package.stet keep it from following the link, and the runtime's complaint is added to the sheet.
-  `-o /dev` does the same. It takes an `--out` that's a folder, which can never succeed, so the
-  limits stay narrow.
+None.
 
 ## Rules that always hold
 1. Every character and every blank line comes out as it went in, with exactly the font, size, weight
@@ -16,12 +12,15 @@
    the nearest house value.
 5. A suggested style is for an exception that really recurs, and adding it to the sheet really
    saves overrides.
-6. Once it has understood the command line, the program never writes a byte to my copy or my sheet.
-   I never get half an output file.
-7. If the cleaned copy or its report is lost, the command fails.
+6. Once it has understood the command line, the program never writes a byte to any of my copies or
+   to my sheet. Bad input saves nothing, and I never get half an output file.
+7. If a cleaned copy, the new sheet or the report is lost, the command fails.
+8. Adopting never changes how anything looks, never alters one of my styles, and never leaves more
+   overrides than the same run without it.
+9. Cleaning a saved copy again with the saved sheet, and no `--snap`, gives it back unchanged.
 
 ## Other rules
-The owner has decided these four:
+The owner has decided these:
 - The program keeps its own tag language, and refuses tags that it doesn't know. It doesn't read any
   layout program's export.
 - An override is one attribute of one stretch, however long, even where that leaves more tags. So
@@ -30,6 +29,13 @@ The owner has decided these four:
   one earns nothing, so Didot at four different sizes gets no suggestion.
 - Only the channel or ink that differs most decides which color is nearest. A tie is reported and
   never changed, so #666464 stays if #646464 and #686666 are both house colors.
+- The program may read any file, so that an input can be a link to a shared drive wherever the
+  output folder is. It may only write its outputs.
+- Several copies are each read on their own, and get one report, as if they followed one another.
+- `--adopt` takes the run's suggestions in one round, apart from those that hold a near match, and
+  then those that no cleaned copy would use. Near matches and `--snap` go by my sheet alone.
+- No output can be an input or another output, by any name. The new sheet is saved first, and a file
+  that can't be saved stops the run.
 
 The rest are the program's own:
 - The applied paragraph style is kept in a tie even if another would need fewer character styles.
@@ -50,11 +56,16 @@ The rest are the program's own:
 - An RGB color is never equal to, or near, a CMYK one.
 - A color that has a house name is written by that name, or the first if it has several.
 - A value that's equally near two house values is reported, and isn't changed even on request.
-- `--snap` with a value that isn't a near match in this copy does nothing.
+- `--snap` with a value that isn't a near match in any copy does nothing.
 - Line endings (LF, CR LF or CR) and a byte order mark in the copy are kept. A sheet may have any of
   them too.
-- `--out` can't be standard error's file by any name, links included. But `/dev/stdout`,
+- No saved file can be standard error's file by any name, links included. But `/dev/stdout`,
   `/dev/stderr`, `/dev/fd/N` and a link straight to one are streams, so they can share its file.
+- Two outputs can't share a pipe, a terminal or a device either.
+- The output folder counts as an output. It's made before the new sheet is saved, so the sheet can
+  go in it.
+- If several inputs have mistakes, only the first is named.
+- Adopted sections have no comments, and end their lines as my sheet's first line does.
 - Each cleaned line with text names its paragraph style and closes its own tags. Neighboring
   stretches share a tag that they both need.
 - An override that runs through enough whole paragraphs is suggested as a paragraph style, and any
