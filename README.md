@@ -56,8 +56,6 @@ Terminals, pipes and `/dev/null` don't count. There are limits:
 - After `2> copy.txt`, the shell empties the file before the command starts.
 - A command line that can't be understood may still be complained of, and `--help` is printed
   wherever it's sent.
-- If `--out` names a folder by mistake, and an input or `/dev/stderr` is reached by a link that
-  leads out of that folder, the command may not follow the link, and complains of that.
 
 So that the report isn't lost, `-o clean 2> clean` is refused with a message and exit code 2, and
 nothing is saved. To get the cleaned copy and the report in one file, write `> both 2>&1`. With

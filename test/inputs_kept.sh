@@ -11,6 +11,7 @@ mkdir folder
 : > input
 ln input hard-link
 ln -s input link
+ln -s ../input folder/link
 
 # Runs a command line, with a copy of the first argument in the file named input.
 expect_silence() {
@@ -37,9 +38,10 @@ done
 
 as_either '/dev/stdin < input 2>> input'
 
-for out in saved input link missing/saved loop . folder /dev/stdout /dev/stderr; do
+for out in saved input link missing/saved loop . folder /dev /proc /dev/stdout /dev/stderr; do
   as_either "input -o $out 2>> input"
   as_either "link -o $out 2>> input"
+  as_either "folder/link -o $out 2>> input"
 done
 
 # Something is wrong with the input, or with the other one.
