@@ -6,59 +6,93 @@ import ./fit
 import ./fit_rules
 import ./look { Value }
 import ./near { Tolerance }
+import ./places { Places }
 import ./report
 import ./sheet { Sheet }
 import ./snap { Policy, Request }
 import ./suggest
 
 pub data Settings { tolerance: Tolerance, snap: List<Request>, suggest_at: Int }
-pub data Cleaned { text: Text, report: Text }
 
-pub fn clean(house: Sheet, text: Str, settings: Settings) -> Cleaned {
+// One tagged copy, and what to call it.
+pub data Source { name: Text, text: Text }
+pub data BadCopy { name: Text, mistake: copy_reader.CopyError }
+
+// `texts` has each cleaned copy, in the order that they were given.
+pub data Cleaned { texts: List<Text>, report: Text }
+
+pub fn clean(house: Sheet, sources: [Source], settings: Settings) -> Cleaned {
   // Only copy that can't be read is refused.
-  claim succeeds == (copy_reader.parse(house, text) succeeds)
+  claim succeeds == (every source in sources { copy_reader.parse(house, source.text) succeeds })
 
-  claim if succeeds and copy_reader.parse(house, text) returns before {
-    copy_reader.parse(house, result.text) returns after
-      and is_cleaned(house, settings.policy(house), before, after)
-      and (if settings.snap.is_empty() { looks_the_same(before, after) })
+  claim if succeeds {
+    result.texts.size == sources.size and every at, source in sources {
+      if copy_reader.parse(house, source.text) returns before {
+        copy_reader.parse(house, result.texts[at]) returns after
+          and is_cleaned(house, settings.policy(house), before, after)
+          and (if settings.snap.is_empty() { looks_the_same(before, after) })
+      }
+    }
   }
 
   // The report has a line for every near match, which says what was really done with it.
   claim if succeeds
-      and copy_reader.parse(house, text) returns before
+      and read_all(house, sources) returns originals
+      and document.all_paragraphs(originals) returns before
       and near.find(house, before, settings.tolerance) returns found {
     near.lists_near_matches(found, house, before, settings.tolerance) and every miss in found {
       result.report.contains(
-        report.near_match(house, miss, settings.policy(house).replacement(miss.found))
+        report.near_match(
+          house,
+          places_in(sources, originals),
+          miss,
+          settings.policy(house).replacement(miss.found),
+        )
       )
     }
   }
 
   // A suggestion is only listed if it has as many uses as were asked for.
-  claim before report.suggestion(_, listed, _) { listed.lines.size >= settings.suggest_at }
+  claim before report.suggestion(_, _, listed, _) { listed.lines.size >= settings.suggest_at }
 
-  original = copy_reader.parse(house, text)
+  originals = read_all(house, sources)
   policy = settings.policy(house)
-  restyled = fit.restyle_all(house, policy.snap(original))
+  restyled = originals.map(original => fit.restyle_all(house, policy.snap(original)))
 
-  var findings: List<Text> = [report.summary(house, original, restyled)]
-  misses = near.find(house, original, settings.tolerance)
-  findings += misses.map(miss => report.near_match(house, miss, policy.replacement(miss.found)))
+  before = document.all_paragraphs(originals)
+  after = document.all_paragraphs(restyled)
+  places = places_in(sources, originals)
+  var findings: List<Text> = [report.summary(house, before, after)]
+  misses = near.find(house, before, settings.tolerance)
+  findings += misses.map(
+    miss => report.near_match(house, places, miss, policy.replacement(miss.found))
+  )
 
-  suggestions = suggest.suggest(house, restyled, settings.suggest_at)
+  suggestions = suggest.suggest(house, after, settings.suggest_at)
   near_values = Set.of(misses.map(miss => miss.found))
   if not suggestions.is_empty() { findings.push("\nSuggested styles, to add to the sheet:") }
   for suggestion in suggestions {
-    findings.push("\n" + report.suggestion(house, suggestion, near_values))
+    findings.push("\n" + report.suggestion(house, places, suggestion, near_values))
   }
 
   prove every at, miss in misses {
-    findings[at + 1] == report.near_match(house, miss, policy.replacement(miss.found))
+    findings[at + 1] == report.near_match(house, places, miss, policy.replacement(miss.found))
   }
 
   proof join_has_each(findings, "\n")
-  Cleaned { text: copy_writer.write(house, restyled), report: findings.join("\n") }
+  texts = restyled.map(cleaned => copy_writer.write(house, cleaned))
+  Cleaned { texts, report: findings.join("\n") }
+}
+
+// Each copy is read on its own, so no tag runs on into the next.
+fn read_all(house: Sheet, sources: [Source]) -> List<Document> {
+  sources.map(source => copy_reader.parse(house, source.text) catch mistake {
+    fail BadCopy { name: source.name, mistake }
+  })
+}
+
+fn places_in(sources: [Source], originals: [Document]) -> Places {
+  Places(List.filled_by(sources.size, at => (sources[at].name, originals[at].paragraphs.size)))
 }
 
 fn Settings.policy(self, house: Sheet) -> Policy {

@@ -2,7 +2,7 @@ import tasks
 import ./jobs { Job }
 import ./model
 import ./sheet_reader
-import ./samples { house, usual }
+import ./samples { ads, house, usual }
 
 const flyer: [u8] = embed "../examples/flyer.txt"
 
@@ -14,32 +14,33 @@ test "damaged copy is cleaned or refused" (position: u16, new_byte: u8?) {
   if new_byte is some(byte) { input[index] = byte } else { input.truncate(index) }
   settings = Settings { tolerance: usual, snap: [:everything], suggest_at: 3 }
   tasks.isolated(limits: tasks.Limits { cpu: :total(1s), memory: 1 << 28 }, () => {
-    _ = clean(house(), input.utf8_lossy(), settings) catch copy_reader.CopyError(_) {}
+    _ = clean(house(), ads([input.utf8_lossy()]), settings) catch BadCopy(_) {}
   })
 }
 
 fn cleaned(job: Job, requests: List<Request> = []) -> Cleaned {
   settings = Settings { tolerance: usual, snap: requests, suggest_at: 3 }
-  clean(sheet_reader.parse(job.sheet), job.text, settings)
+  clean(sheet_reader.parse(job.sheet), ads([job.text]), settings)
 }
 
 test "with any sheet, every character and blank line keeps its look" (seed: u64) {
   job = jobs.job(seed)
   known = model.house(job.sheet)
-  expect known.appearance(cleaned(job).text) == known.appearance(job.text)
+  expect known.appearance(cleaned(job).texts[0]) == known.appearance(job.text)
 }
 
 test "with any sheet, the styles are the best, and each tie goes as NOTES.md says" (seed: u64) {
   job = jobs.job(seed)
   known = model.house(job.sheet)
-  expect known.lines(cleaned(job).text) == known.lines(job.text).map(line => known.restyled(line))
+  expect known.lines(cleaned(job).texts[0])
+    == known.lines(job.text).map(line => known.restyled(line))
 }
 
 test "with any sheet, the report counts the overrides before and after" (seed: u64) {
   job = jobs.job(seed)
   known = model.house(job.sheet)
   result = cleaned(job)
-  expect result.report.lines()[0] == known.summary(job.text, result.text)
+  expect result.report.lines()[0] == known.summary(job.text, result.texts[0])
 }
 
 test "with any sheet, every near match is reported, and nothing else is" (seed: u64) {
@@ -73,9 +74,9 @@ test "with any sheet, --snap is like correcting just those values by hand" (
   findings =
     known.findings(job.text, value => first.covers(known, value) or second.covers(known, value))
   expect known.reported(result.report) == findings
-  expect known.lines(result.text)
+  expect known.lines(result.texts[0])
     == known.lines(job.text).map(line => known.restyled(line.corrected(findings)))
-  expect result.report.lines()[0] == known.summary(job.text, result.text)
+  expect result.report.lines()[0] == known.summary(job.text, result.texts[0])
 }
 
 test "with any sheet, the tolerances decide what's reported and snapped" (seed: u64) {
@@ -94,10 +95,10 @@ test "with any sheet, the tolerances decide what's reported and snapped" (seed: 
   }
 
   settings = Settings { tolerance, snap: [:everything], suggest_at: 3 }
-  result = clean(sheet_reader.parse(job.sheet), job.text, settings)
+  result = clean(sheet_reader.parse(job.sheet), ads([job.text]), settings)
   findings = known.findings(job.text, _ => true)
   expect known.reported(result.report) == findings
-  expect known.lines(result.text)
+  expect known.lines(result.texts[0])
     == known.lines(job.text).map(line => known.restyled(line.corrected(findings)))
 }
 
@@ -107,15 +108,15 @@ test "with any sheet, a suggestion recurs where it says, and saves an override f
   once = jobs.job(seed, repeats: each(0, 4))
   job = Job { ..once, text: "{once.text}\n{once.text}" }
   result = cleaned(job)
-  left = model.house(job.sheet).override_count(result.text)
+  left = model.house(job.sheet).override_count(result.texts[0])
   for advice in model.advice(result.report) {
     expect advice.uses >= 3
     grown = Job { ..job, sheet: job.sheet + advice.section }
     known = model.house(grown.sheet)
-    expect known.override_count(cleaned(grown).text) <= left - advice.uses
+    expect known.override_count(cleaned(grown).texts[0]) <= left - advice.uses
 
     // The new style would fit the lines that are listed better than their own styles do.
-    lines = known.lines(result.text)
+    lines = known.lines(result.texts[0])
     listed = advice.lines.map(number => lines[number - 1])
     expect listed.all(line => known.uses_for(advice, line) > 0)
     expect listed.sum(line => known.uses_for(advice, line)) >= advice.uses
@@ -133,7 +134,7 @@ test "with any sheet, a look that keeps needing overrides gets a style, and only
   // Outside the paragraphs that get a new style, no look is left to be overridden three times under
   // one paragraph style.
   var left = Map<(Text, model.Values), Int>()
-  for index, line in known.lines(result.text) {
+  for index, line in known.lines(result.texts[0]) {
     if advice.any(style => style.is_paragraph and style.lines.has(index + 1)) { continue }
     for stretch in line.stretches() {
       if known.fewest(line.style, stretch.values) > 0 {
@@ -143,4 +144,49 @@ test "with any sheet, a look that keeps needing overrides gets a style, and only
   }
 
   expect left.all((_, uses) => uses < 3)
+}
+
+test "each copy is read on its own, and the first mistake is named" {
+  settings = Settings { tolerance: usual, snap: [], suggest_at: 3 }
+  expect clean(
+    house(),
+    ads(["Fine.\n", "Fine.\n<size 7>Small\n", "print</size>\n"]),
+    settings,
+  ) fails BadCopy { name: "ad2", mistake: copy_reader.CopyError { line: 2, column: 1, .. } }
+}
+
+test "a near match in several copies has one line, and uses in all of them count" {
+  settings = Settings { tolerance: usual, snap: [], suggest_at: 3 }
+  small = "<size 9.9>a</size>"
+  expect clean(house(), ads(["\n{small}\n\n\n{small}", "", "{small}\n"]), settings).report == """
+    Overrides: 3 before, 3 after.
+    Not changed: size 9.9 is near 10 (ad1 lines 2, 5; ad3 line 1).
+
+    Suggested styles, to add to the sheet:
+
+    # For 3 paragraphs (ad1 lines 2, 5; ad3 line 1).
+    # Its size is a near match, which you may want to snap instead.
+    [paragraph Body 9.9pt]
+    based on = Body
+    size = 9.9
+    """
+}
+
+test "with any sheet, each copy is cleaned as if alone, and reported as if they were joined" (
+  seed: u64,
+  is_snapping: Bool,
+) {
+  campaign = jobs.campaign(seed)
+  styles = sheet_reader.parse(campaign.sheet)
+  settings = Settings {
+    tolerance: usual,
+    snap: if is_snapping { [:everything] } else { [] },
+    suggest_at: 3,
+  }
+
+  result = clean(styles, ads(campaign.texts), settings)
+  expect result.texts == campaign.texts.map(text => clean(styles, ads([text]), settings).texts[0])
+
+  joined = clean(styles, ads([campaign.texts.join("")]), settings)
+  expect result.report == model.with_named_places(joined.report, campaign.texts)
 }

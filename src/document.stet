@@ -25,6 +25,11 @@ pub data Paragraph { style: ParagraphStyleId, runs: List<Run>, ending: Ending }
 // The last paragraph, which may be empty, is the only one that ends with :end_of_copy.
 pub data Document { has_byte_order_mark: Bool, paragraphs: List<Paragraph> }
 
+// The lines of several copies, as if they followed one another.
+pub fn all_paragraphs(documents: [Document]) -> List<Paragraph> {
+  documents.flat_map(one => one.paragraphs)
+}
+
 // One byte of text, with its look and its character style. A blank line is one letter with no byte.
 pub spec data Letter { byte: u8?, look: Look, style: CharacterStyleId? }
 

@@ -3,6 +3,7 @@
 import random { Rng }
 
 pub data Job { sheet: Text, text: Text }
+pub data Campaign { sheet: Text, texts: List<Text> }
 
 type Tag { name: Text, argument: Text }
 
@@ -39,8 +40,21 @@ const weights: List<Text> = [
 const words: List<Text> = ["a", "b", "é>", " ", "<<", ""]
 const endings: List<Text> = ["\n", "\r\n", "\r"]
 
-// The copy ends with `repeats` more lines, which each have the same look under different styles.
 pub fn job(seed: u64, repeats: Int = 0) -> Job {
+  made = made_up(seed, 1, repeats)
+  Job { sheet: made.sheet, text: made.texts[0] }
+}
+
+// Each copy ends with a line ending, and none starts with an LF, so they can be joined. The last is
+// the same as the first, so that its exceptions recur.
+pub fn campaign(seed: u64) -> Campaign {
+  made = made_up(seed, 2, 2)
+  texts = made.texts.map(text => "\r{text}\n")
+  Campaign { sheet: made.sheet, texts: texts + texts[..1] }
+}
+
+// Each copy ends with `repeats` more lines, which all have the same look under different styles.
+fn made_up(seed: u64, copies: Size, repeats: Int) -> Campaign {
   var rng = random.new(seed)
   named = some_of(edit rng, color_names, rng.below(4))
   paragraphs = some_of(edit rng, style_names, 1 + rng.below(5))
@@ -63,7 +77,7 @@ pub fn job(seed: u64, repeats: Int = 0) -> Job {
     + tags("weight", some_of(edit rng, weights, 2))
     + tags("color", some_of(edit rng, colors, 3) + named)
   openings = choices.flat_map(each => each + each) + strays + tags("char", characters + characters)
-  var text = cluttered(edit rng, paragraphs, openings)
+  var texts = List.filled_by(copies, _ => cluttered(edit rng, paragraphs, openings))
 
   var piled: Text = "b"
   for choice in choices {
@@ -71,11 +85,13 @@ pub fn job(seed: u64, repeats: Int = 0) -> Job {
     piled = wrapped(piled, tag)
   }
 
-  for _ in 0..repeats {
-    text.add(in_any_styles(edit rng, piled, paragraphs, characters))
+  for edit text in texts {
+    for _ in 0..repeats {
+      text.add(in_any_styles(edit rng, piled, paragraphs, characters))
+    }
   }
 
-  Job { sheet: sections.join("\n"), text }
+  Campaign { sheet: sections.join("\n"), texts }
 }
 
 // A style is only based on an earlier one, so there's no circle.

@@ -139,8 +139,9 @@ fn unwritable(error: io.Error) -> Failure {
 
 fn run(options: Options) {
   // The files that were named are cleaned, with just the settings that were asked for.
-  claim before clean.clean(house, text, settings) {
-    io.read_text(options.file.path(), _) returned text
+  claim before clean.clean(house, sources, settings) {
+    sources is [source]
+      and io.read_text(options.file.path(), _) returned source.text
       and (any io.read_text(path, _) returned sheet {
         path == options.styles.path() and sheet_reader.parse(sheet) returned house
       })
@@ -152,7 +153,7 @@ fn run(options: Options) {
   // What's written is the cleaned copy, and there's no success unless its report was written too.
   claim before deliver(out, text) {
     out == options.out?.path()
-      and any clean.clean(_, _, _) returned cleaned { text == cleaned.text }
+      and any clean.clean(_, _, _) returned cleaned { text == cleaned.texts[0] }
   }
 
   claim if succeeds {
@@ -182,11 +183,12 @@ fn run(options: Options) {
 
   tolerance = Tolerance { size: options.size_within, color: options.color_within }
   settings = clean.Settings { tolerance, snap: options.snap, suggest_at: options.suggest_at }
-  cleaned = clean.clean(house, copy_text, settings) catch e {
-    fail failure(:bad_content, "{options.file.text()}:{e.line}:{e.column}: {e.message}")
+  source = clean.Source { name: options.file.text(), text: copy_text }
+  cleaned = clean.clean(house, [source], settings) catch clean.BadCopy { name, mistake } {
+    fail failure(:bad_content, "{name}:{mistake.line}:{mistake.column}: {mistake.message}")
   }
 
-  deliver(out, cleaned.text) catch e { fail unwritable(e) }
+  deliver(out, cleaned.texts[0]) catch e { fail unwritable(e) }
 
   // io.print_error would ignore a failed write. The names in a report are already safe to print.
   if Stderr.write(cleaned.report + "\n") is :failed(reason) {

@@ -369,6 +369,31 @@ pub fn House.uses_for(self, suggested: Advice, line: Line) -> Int {
     .count(at => @overrides(line.style, suggested.name, stretches[at].values) < needed[at])
 }
 
+// Rewrites the report on some joined copies, so that its places name them as ad1, ad2 and so on.
+// Each copy has to end with a line ending.
+pub fn with_named_places(report: Str, texts: [Text]) -> Text {
+  lines = report.lines().map(line => {
+    (start, some(places)) = line.cut_text(" (line") else return copy line
+    var parts = List<Text>(), skipped = 0
+    for at, text in texts {
+      size = text.count("\n") + text.count("\r") - text.count("\r\n")
+      own = line_numbers(places)
+        .map(number => number - skipped)
+        .filter(number => 1 <= number <= size)
+      noun = if own.size == 1 { "line" } else { "lines" }
+      if own.size > 0 {
+        parts.push("ad{at + 1} {noun} " + own.map(number => "{number}").join(", "))
+      }
+
+      skipped += size
+    }
+
+    "{start} ({parts.join("; ")})."
+  })
+
+  lines.join("\n")
+}
+
 fn line_numbers(places: Str) -> List<Int> {
   places.split_in(ascii_set(" ,)")).filter_map(word => word.to_int())
 }

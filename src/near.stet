@@ -1,6 +1,6 @@
 // Finds the sizes and colors that are nearly, but not exactly, house ones.
 import ./color { Color, Percentage }
-import ./document { Document, Paragraph, Run }
+import ./document { Paragraph, Run }
 import ./look { Points, Value }
 import ./sheet { CharacterStyle, ParagraphStyle, Sheet }
 
@@ -141,19 +141,19 @@ spec fn shows(runs: [Run], value: Value) -> Bool {
 pub spec fn lists_near_matches(
   misses: [NearMatch],
   house: Sheet,
-  original: Document,
+  original: [Paragraph],
   tolerance: Tolerance,
 ) -> Bool {
   every value: Value {
     every line: Int {
       (any miss in misses { miss.found == value and miss.lines.has(line) })
-        == (is_near_match(value, house, tolerance) and is_on_line(value, original.paragraphs, line))
+        == (is_near_match(value, house, tolerance) and is_on_line(value, original, line))
     }
   }
 }
 
 // Lists each near match once, in the order that they first appear.
-pub fn find(house: Sheet, original: Document, tolerance: Tolerance) -> List<NearMatch> {
+pub fn find(house: Sheet, original: [Paragraph], tolerance: Tolerance) -> List<NearMatch> {
   claim lists_near_matches(result, house, original, tolerance)
 
   // Each is said to be near just the house values that it's nearest to.
@@ -166,7 +166,7 @@ pub fn find(house: Sheet, original: Document, tolerance: Tolerance) -> List<Near
   }
 
   values = house_values(house)
-  lines_by_value(original.paragraphs)
+  lines_by_value(original)
     .map((found, lines) => NearMatch { found, nearest: nearest(found, values, tolerance), lines })
     .filter(candidate => not candidate.nearest.is_empty())
 }

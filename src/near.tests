@@ -1,12 +1,12 @@
 import ./copy_reader
 import ./report
-import ./samples { house, usual }
+import ./samples { house, one_copy, usual }
 import ./sheet_reader
 
 fn reported(text: Str, more_styles: Str = "") -> List<Text> {
   styles = house(more_styles)
-  find(styles, copy_reader.parse(styles, text), usual)
-    .map(miss => report.near_match(styles, miss, none))
+  find(styles, copy_reader.parse(styles, text).paragraphs, usual)
+    .map(miss => report.near_match(styles, one_copy(), miss, none))
 }
 
 test "a near match is reported once, with each line that has it" {
@@ -24,7 +24,7 @@ test "a color is a house one if it has a name, or if any style sets it" {
   )
   styles =
     sheet_reader.parse("[paragraph Body]\nfont = F\nsize = 10\nweight = 400\ncolor = #000\n{sheet}")
-  expect find(styles, copy_reader.parse(styles, "<color #008081>a</color>"), usual) == [
+  expect find(styles, copy_reader.parse(styles, "<color #008081>a</color>").paragraphs, usual) == [
     NearMatch {
       found: :color(:rgb(0, 128, 129)),
       nearest: [:color(:rgb(0, 128, 128))],

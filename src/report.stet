@@ -1,44 +1,52 @@
 // Words the report that goes with the cleaned copy.
-import ./document { Document }
+import ./document { Paragraph }
 import ./look { Value }
 import ./near { NearMatch }
+import ./places { Places }
 import ./sheet { Sheet }
 import ./suggest { Suggestion }
 
-pub fn summary(house: Sheet, original: Document, cleaned: Document) -> Text {
+pub fn summary(house: Sheet, original: [Paragraph], cleaned: [Paragraph]) -> Text {
   "Overrides: {override_count(house, original)} before, {override_count(house, cleaned)} after."
 }
 
 // A stretch that's tagged in several ways counts as its most cluttered run.
-pub fn override_count(house: Sheet, counted: Document) -> Int {
-  counted.paragraphs.sum(paragraph => paragraph.runs.chunks_by(run => run.look).sum(stretch => {
+pub fn override_count(house: Sheet, counted: [Paragraph]) -> Int {
+  counted.sum(paragraph => paragraph.runs.chunks_by(run => run.look).sum(stretch => {
     counts = stretch.map(run => run.overrides(house, paragraph.style).count())
     counts.max() else panic("a stretch has a run")
   }))
 }
 
-pub fn near_match(house: Sheet, miss: NearMatch, replacement: Value?) -> Text {
+pub fn near_match(house: Sheet, places: Places, miss: NearMatch, replacement: Value?) -> Text {
   claim result.starts_with(if replacement is none { "Not changed: " } else { "Changed: " })
 
   found = "{miss.found.attribute().name} {house.palette.spell(miss.found)}"
+  found_at = places.describe(miss.lines)
   if replacement is some(value) {
-    return "Changed: {found} is now {house.palette.spell(value)} ({places(miss.lines)})."
+    return "Changed: {found} is now {house.palette.spell(value)} ({found_at})."
   }
 
   nearest = miss.nearest.map(value => house.palette.spell(value)).join(" and ")
   how_near = if miss.nearest.size > 1 { "equally near" } else { "near" }
-  "Not changed: {found} is {how_near} {nearest} ({places(miss.lines)})."
+  "Not changed: {found} is {how_near} {nearest} ({found_at})."
 }
 
 // A section that can be pasted into the style sheet as it is.
-pub fn suggestion(house: Sheet, suggested: Suggestion, near_values: Set<Value>) -> Text {
+pub fn suggestion(
+  house: Sheet,
+  places: Places,
+  suggested: Suggestion,
+  near_values: Set<Value>,
+) -> Text {
   (kind, use, uses) = match suggested.exception.base {
     :paragraph(_) => ("paragraph", "paragraph", "paragraphs")
     :character(_) => ("character", "stretch", "stretches")
   }
 
   values = suggested.exception.formatting.values()
-  var out = "# For {suggested.lines.size.with_noun(use, uses)} ({places(suggested.lines)})."
+  used_at = places.describe(suggested.lines)
+  var out = "# For {suggested.lines.size.with_noun(use, uses)} ({used_at})."
   for value in values.filter(value => near_values.has(value)) {
     out.add("\n# Its {value.attribute().name} is a near match, which you may want to snap instead.")
   }
@@ -50,11 +58,4 @@ pub fn suggestion(house: Sheet, suggested: Suggestion, near_values: Set<Value>) 
   }
 
   out
-}
-
-fn places(take lines: List<Int>) -> Text {
-  lines.dedup()
-  noun = if lines.size == 1 { "line" } else { "lines" }
-  numbers = lines.map(line => "{line}").join(", ")
-  "{noun} {numbers}"
 }

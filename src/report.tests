@@ -1,7 +1,9 @@
 import ./copy_reader
 import ./samples { house }
 
-fn counted(text: Str) -> Int { override_count(house(), copy_reader.parse(house(), text)) }
+fn counted(text: Str) -> Int {
+  override_count(house(), copy_reader.parse(house(), text).paragraphs)
+}
 
 test "a stretch that's tagged in several ways counts as its most cluttered run" {
   plain = "<char Price>a</char>"

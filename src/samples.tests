@@ -1,5 +1,7 @@
 // What the other tests share.
+import ./clean { Source }
 import ./near { Tolerance }
+import ./places { Places }
 import ./sheet { Sheet }
 import ./sheet_reader
 
@@ -12,3 +14,10 @@ pub fn house_text() -> Text { house_bytes.utf8_lossy() }
 pub fn house(more: Str = "") -> Sheet {
   sheet_reader.parse(house_text() + more) catch _ { panic("the sample sheet is valid") }
 }
+
+// Names the copies ad1, ad2 and so on.
+pub fn ads(texts: [Text]) -> List<Source> {
+  List.filled_by(texts.size, at => Source { name: "ad{at + 1}", text: texts[at] })
+}
+
+pub fn one_copy() -> Places { Places([("ad", 1000)]) }

@@ -1,10 +1,10 @@
 import ./clean { Cleaned }
 import ./clutter { Step, cluttered }
 import ./model
-import ./samples { house, house_text, usual }
+import ./samples { ads, house, house_text, usual }
 
 fn snapped(text: Str, requests: List<Request>, more_styles: Str = "") -> Cleaned {
-  clean.clean(house(more_styles), text, clean.Settings {
+  clean.clean(house(more_styles), ads([text]), clean.Settings {
     tolerance: usual,
     snap: requests,
     suggest_at: 3,
@@ -16,17 +16,17 @@ test "only what was asked for is changed" {
   a = "<size 9.9>a</size>"
   b = "<size 10.1>b</size>"
   c = "<color cmyk(0, 0, 0, 99)>c</color>"
-  expect snapped(text, []).text == "<para Body>{a}{b}{c}"
-  expect snapped(text, [:sizes]).text == "<para Body>ab{c}"
-  expect snapped(text, [:colors]).text == "<para Body>{a}{b}c"
-  expect snapped(text, [:only(:size(10.1)), :colors]).text == "<para Body>{a}bc"
-  expect snapped(text, [:everything]).text == "<para Body>abc"
+  expect snapped(text, []).texts[0] == "<para Body>{a}{b}{c}"
+  expect snapped(text, [:sizes]).texts[0] == "<para Body>ab{c}"
+  expect snapped(text, [:colors]).texts[0] == "<para Body>{a}{b}c"
+  expect snapped(text, [:only(:size(10.1)), :colors]).texts[0] == "<para Body>{a}bc"
+  expect snapped(text, [:everything]).texts[0] == "<para Body>abc"
 }
 
 test "the report says what was changed, and a tie is left alone" {
   cleaned =
     snapped("<size 9.9>a</size><size 9.5>b</size>", [:everything], "[character Small]\nsize = 9")
-  expect cleaned.text == "<para Body>a<size 9.5>b</size>"
+  expect cleaned.texts[0] == "<para Body>a<size 9.5>b</size>"
   expect cleaned.report == """
     Overrides: 2 before, 1 after.
     Changed: size 9.9 is now 10 (line 1).
@@ -38,8 +38,8 @@ test "by the model, every near match changes and nothing else does" (steps: List
   text = cluttered(steps)
   known = model.house(house_text())
   corrected = text.replace("10.2", "10").replace("#C9112E", "Brand Red")
-  expect known.appearance(snapped(text, [:everything]).text) == known.appearance(corrected)
-  expect known.appearance(snapped(text, []).text) == known.appearance(text)
+  expect known.appearance(snapped(text, [:everything]).texts[0]) == known.appearance(corrected)
+  expect known.appearance(snapped(text, []).texts[0]) == known.appearance(text)
 }
 
 test "a size that was snapped away has no say in a tie between styles" {
@@ -54,5 +54,5 @@ test "a size that was snapped away has no say in a tie between styles" {
     weight = regular
     """
   text = "<size 7>a<weight bold>b<size {each("7", "7.1")}>c</size></weight></size>"
-  expect snapped(text, [:sizes], styles).text == "<para Small>a<char Strong>bc</char>"
+  expect snapped(text, [:sizes], styles).texts[0] == "<para Small>a<char Strong>bc</char>"
 }

@@ -1,5 +1,5 @@
 // Suggests new styles for the overrides that keep recurring in cleaned copy.
-import ./document { Document, Paragraph, Run }
+import ./document { Paragraph, Run }
 import ./look { Attribute, Formatting, Look, Value }
 import ./sheet { CharacterStyleId, ParagraphStyleId, Sheet }
 
@@ -19,7 +19,7 @@ type Use { line: Int, exception: Exception, needed: Formatting, wanted: Look }
 type Candidate { exception: Exception, fits: List<Size> = [] }
 
 // Returns the most used first. No two have the same name, and none has a house style's.
-pub fn suggest(house: Sheet, cleaned: Document, min_uses: Int) -> List<Suggestion> {
+pub fn suggest(house: Sheet, cleaned: [Paragraph], min_uses: Int) -> List<Suggestion> {
   claim every suggestion in result { suggestion.lines.size >= min_uses }
 
   var taken = Set.of(
@@ -52,23 +52,23 @@ fn Exception.resolved(self, house: Sheet) -> Formatting {
 }
 
 // Paragraph styles come first, and character styles are for what those would leave over.
-fn recurring(house: Sheet, cleaned: Document, min_uses: Int) -> List<(Exception, List<Int>)> {
+fn recurring(house: Sheet, cleaned: [Paragraph], min_uses: Int) -> List<(Exception, List<Int>)> {
   claim every (_, lines) in result { lines.size >= min_uses }
 
   var paragraphs = List<Use>()
-  for index, paragraph in cleaned.paragraphs {
+  for index, paragraph in cleaned {
     if paragraph_use(house, paragraph, index + 1) is some(use) { paragraphs.push(use) }
   }
 
   paragraph_styles = share_out(house, paragraphs, min_uses)
-  var plain_looks = cleaned.paragraphs.map(paragraph => house.look(paragraph.style, none))
+  var plain_looks = cleaned.map(paragraph => house.look(paragraph.style, none))
   for (exception, lines) in paragraph_styles {
     plain = exception.resolved(house).to_look() else panic("a paragraph style sets everything")
     for line in lines { plain_looks[line - 1] = plain }
   }
 
   var stretches = List<Use>()
-  for index, paragraph in cleaned.paragraphs {
+  for index, paragraph in cleaned {
     stretches += paragraph.stretches().filter_map(run => {
       stretch_use(house, paragraph.style, plain_looks[index], run, index + 1)
     })

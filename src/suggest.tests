@@ -2,16 +2,16 @@ import ./clutter { Step, cluttered }
 import ./copy_reader
 import ./fit
 import ./report
-import ./samples { house }
+import ./samples { house, one_copy }
 
-fn restyled(styles: Sheet, text: Str) -> Document {
-  fit.restyle_all(styles, copy_reader.parse(styles, text))
+fn restyled(styles: Sheet, text: Str) -> List<Paragraph> {
+  fit.restyle_all(styles, copy_reader.parse(styles, text)).paragraphs
 }
 
 fn suggested(text: Str, more_styles: Str = "") -> List<Text> {
   styles = house(more_styles)
   suggest(styles, restyled(styles, text), 3)
-    .map(suggestion => report.suggestion(styles, suggestion, Set()))
+    .map(suggestion => report.suggestion(styles, one_copy(), suggestion, Set()))
 }
 
 test "an exception has to recur" {
@@ -83,7 +83,7 @@ test "each suggestion can be added to the sheet, and saves an override for every
   overrides = report.override_count(house(), before)
   var sections = ""
   for suggestion in suggest(house(), before, 2) {
-    section = report.suggestion(house(), suggestion, Set())
+    section = report.suggestion(house(), one_copy(), suggestion, Set())
     grown = house(section)
     expect suggestion.lines.size >= 2
     expect report.override_count(grown, restyled(grown, text)) <= overrides - suggestion.lines.size
