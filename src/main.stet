@@ -1,11 +1,12 @@
-// The command: reads the arguments and the files, and writes the cleaned copy and the report.
+// The command: reads the arguments and the files, and writes the cleaned copies and the report.
 import cli
 import file_details
 import io
 import system
 import unix { Stderr }
-import ./clean
+import ./clean { Cleaned, Source }
 import ./color { Percentage }
+import ./identity { Identity }
 import ./look { Points }
 import ./near { Tolerance }
 import ./sheet_reader
@@ -13,23 +14,26 @@ import ./snap { Request }
 
 // Replaces manual formatting in tagged copy with named styles, without changing how it looks.
 data Options {
-  file: cli.File,                    // the tagged copy
+  files: Files,                      // the tagged copy, or several with --out-dir
   styles: cli.File,                  // the house style sheet
   out: cli.File?,                    // save the cleaned copy here instead of printing it
+  out_dir: cli.File?,                // save each cleaned copy in this folder, under its own name
   snap: List<Request>,               // change near matches: all, sizes, colors, or one value
   size_within: SizeTolerance = 0.5,  // how far from a house size is near
   color_within: ColorTolerance = 3,  // how far from a house color, in each channel, is near
   suggest_at: Uses = 3,              // suggest a style for an exception with this many uses
 }
 
+type Files = List<cli.File> where it.size > 0
 type SizeTolerance = Points where it >= 0, "can't be negative"
 type ColorTolerance = Percentage where 0 <= it <= 100, "has to be from 0 to 100"
 type Uses = Int where it >= 1, "has to be at least 1"
 
 Options is cli.Cli {
-  file as "COPY",
+  files as "COPY",
   styles as "-s --styles SHEET",
   out as "-o --out FILE",
+  out_dir as "--out-dir FOLDER",
   snap as "--snap WHAT",
   size_within as "--size-within POINTS",
   color_within as "--color-within PERCENT",
@@ -46,14 +50,23 @@ type Failure { problem: Problem, message: Text }
 
 fn failure(problem: Problem, message: Str) -> Failure { Failure { problem, message } }
 
-// The only file that's ever written is the output, which save_or_print writes all or nothing.
-claim never uses files except [files.read, deliver]
+// Something that a run makes or writes. `path` is none for standard output, and `label` is what a
+// refusal calls it.
+type Output { content: Content, path: Path?, label: Text }
+type Content = folder | cleaned_copy(Size)
+
+// The only files that are ever written are the outputs, which save_or_print writes all or nothing.
+claim never uses files except [files.read, deliver, io.make_folders]
+
+// Bad input saves nothing, not even the folder.
+claim before deliver(_, _) { clean.clean returned _ }
+claim before io.make_folders(_, _) { clean.clean returned _ }
 
 // The output has been found not to be any file that was read. Standard output is let off if it
 // isn't a file at all, since copy may be typed at the terminal that it's printed on.
 claim before deliver(out, _) {
   every io.read_text(input, _) returned _ {
-    io.is_same_file(input, destination(out)) returned false or any io.stat(path) returned found {
+    are_apart(input, destination(out)) or any io.stat(path) returned found {
       out is none and path == destination(out) and found?.kind != :file
     }
   }
@@ -66,14 +79,23 @@ claim before cli.report(_) { cli.read<Options> never returned _ }
 claim before io.report(_, _) { inputs_are_clear_of_messages() }
 claim before Stderr.write(_) { inputs_are_clear_of_messages() }
 
-// Nor is the cleaned copy saved over the file that the report goes to.
+// Nor is anything saved over the file that the report goes to.
 claim before deliver(out, _) {
   if out is some(file) { is_clear_of_messages(file) or is_stream(file) returned true }
 }
 
+spec fn are_apart(first: Path, second: Path) -> Bool {
+  any identity.identify(path, _) returned one {
+    path == first and any identity.identify(other_path, _) returned other {
+      other_path == second and one != other
+    }
+  }
+}
+
 spec fn inputs_are_clear_of_messages() -> Bool {
   any cli.read<Options>(_, _, _, _, _) returned options {
-    is_clear_of_messages(options.file.path()) and is_clear_of_messages(options.styles.path())
+    is_clear_of_messages(options.styles.path())
+      and every file in options.files { is_clear_of_messages(file.path()) }
   }
 }
 
@@ -97,11 +119,6 @@ fn deliver(out: Path?, text: Str) {
   io.save_or_print(out, add => add(text))
 }
 
-fn would_overwrite(input: Path, out: Path?) -> Bool {
-  io.is_same_file(input, destination(out))
-    and (out is not none or io.stat(destination(out))?.kind == :file)
-}
-
 // Whether standard error is this very file. A terminal, a pipe or a device doesn't count.
 fn gets_messages(file: Path) -> Bool {
   // A path that can't be examined can't be read or saved either, and is complained of then.
@@ -120,28 +137,100 @@ fn is_stream(path: Path) -> Bool {
   })
 }
 
-fn read_input(input: Path, out: Path?) -> Text {
-  text = io.read_text(input)
-
-  // The input has just been read, so a failure here is the output's.
-  is_output = would_overwrite(input, out) catch e { fail unwritable(e) }
-  if is_output {
-    output = if out is none { "standard output" } else { "--out" }
-    fail failure(:bad_argument, "{output} would overwrite an input")
+// Lists the outputs in the order that they're made.
+fn list_outputs(options: Options) -> List<Output> {
+  var outputs = List<Output>()
+  if options.out_dir is some(folder) {
+    if options.out is not none { fail failure(:bad_argument, "--out can't go with --out-dir") }
+    outputs.push(Output { content: :folder, path: folder.path(), label: "--out-dir" })
+  } else if options.files.size > 1 {
+    fail failure(:bad_argument, "several copies need --out-dir")
   }
 
-  text
+  for at, file in options.files { outputs.push(output_for(options, file, at)) }
+  outputs
 }
 
-fn unwritable(error: io.Error) -> Failure {
-  failure(:output_lost, "can't write the cleaned copy: {error.unquoted()}")
+fn output_for(options: Options, file: cli.File, at: Size) -> Output {
+  content = Content.cleaned_copy(at)
+  folder = options.out_dir else {
+    label = if options.out is none { "standard output" } else { "--out" }
+    return Output { content, path: options.out?.path(), label }
+  }
+
+  path = path_in(folder, file) else fail failure(:bad_argument, "{file.text()}: it's a folder")
+  Output { content, path, label: "{path.display()} (from {file.text()})" }
+}
+
+// A link there is followed, as it is for --out, but the limits keep a save from leaving the folder.
+fn path_in(folder: cli.File, file: cli.File) -> Path? {
+  path: Path = "{folder.path()}/{try file.path().name()}"
+  path.any_links()
+}
+
+spec fn place_for(options: Options, file: cli.File) -> Path? {
+  if options.out_dir is some(folder) { path_in(folder, file) } else { options.out?.path() }
+}
+
+// Finds which file each output would be. No two may be the same.
+fn locate(outputs: [Output]) -> Map<Identity, Output> {
+  makes_folders = outputs.any(output => output.content is :folder)
+  var targets = Map<Identity, Output>()
+  for output in outputs {
+    target = identity.identify(destination(output.path), makes_folders) catch e {
+      fail unwritable(output, e)
+    }
+
+    if targets.get(target) is some(other) {
+      fail failure(:bad_argument, "{other.label} and {output.label} would be one file")
+    }
+
+    targets[target] = output
+  }
+
+  targets
+}
+
+fn refuse_to_overwrite(input: Path, targets: Map<Identity, Output>) {
+  // The input has just been read, so it isn't to blame for a failure here.
+  culprit = overwriter(input, targets) catch e {
+    fail failure(:output_lost, "can't tell if an output is an input: {e.unquoted()}")
+  }
+
+  if culprit is some(output) {
+    fail failure(:bad_argument, "{output.label} would overwrite an input")
+  }
+}
+
+fn overwriter(input: Path, targets: Map<Identity, Output>) -> Output? {
+  output = try targets.get(identity.identify(input, false))
+  if output.path is not none or io.stat(destination(none))?.kind == :file { output } else { none }
+}
+
+fn unwritable(output: Output, error: io.Error) -> Failure {
+  job = match output.content {
+    :folder => "make the folder"
+    :cleaned_copy(_) => "write the cleaned copy"
+  }
+
+  failure(:output_lost, "can't {job}: {error.unquoted()}")
+}
+
+fn make(output: Output, cleaned: Cleaned) {
+  match output.content {
+    :folder => io.make_folders(destination(output.path))
+    :cleaned_copy(at) => deliver(output.path, cleaned.texts[at])
+  }
 }
 
 fn run(options: Options) {
   // The files that were named are cleaned, with just the settings that were asked for.
   claim before clean.clean(house, sources, settings) {
-    sources is [source]
-      and io.read_text(options.file.path(), _) returned source.text
+    sources.size == options.files.size
+      and (every at, file in options.files {
+        source = sources[at]
+        source.name == file.text() and io.read_text(file.path(), _) returned source.text
+      })
       and (any io.read_text(path, _) returned sheet {
         path == options.styles.path() and sheet_reader.parse(sheet) returned house
       })
@@ -150,31 +239,46 @@ fn run(options: Options) {
       and settings.tolerance == Tolerance { size: options.size_within, color: options.color_within }
   }
 
-  // What's written is the cleaned copy, and there's no success unless its report was written too.
+  // What's written is the cleaned copies, each to its own place, and there's no success unless they
+  // all were, and their report too.
   claim before deliver(out, text) {
-    out == options.out?.path()
-      and any clean.clean(_, _, _) returned cleaned { text == cleaned.texts[0] }
+    any clean.clean(_, _, _) returned cleaned {
+      any at, file in options.files {
+        out == place_for(options, file) and text == cleaned.texts[at]
+      }
+    }
   }
 
   claim if succeeds {
-    deliver returned _ and any clean.clean(_, _, _) returned cleaned {
-      any Stderr.write(bytes) returned :done { bytes == cleaned.report.bytes + ['\n'] }
+    any clean.clean(_, _, _) returned cleaned {
+      (every at, file in options.files {
+        deliver(place_for(options, file), cleaned.texts[at]) returned _
+      }) and any Stderr.write(bytes) returned :done { bytes == cleaned.report.bytes + ['\n'] }
     }
   }
 
   // Nothing else is printed where the cleaned copy goes.
   claim never uses Stdout except [deliver]
-  claim deliver.calls.size <= 1
+  claim deliver.calls.size <= options.files.size
 
   // main blames an io.Error on the inputs, so nothing else may fail with one.
   claim if fails io.Error(_) { io.read_text failed _ }
 
-  out = options.out?.path()
-  sheet_text = read_input(options.styles.path(), out)
-  copy_text = read_input(options.file.path(), out)
+  outputs = list_outputs(options)
+  sheet_text = io.read_text(options.styles.path())
+  targets = locate(outputs)
+  refuse_to_overwrite(options.styles.path(), targets)
 
-  if out is some(file) and gets_messages(file) and not is_stream(file) {
-    fail failure(:bad_argument, "--out would overwrite the report")
+  var sources = List<Source>()
+  for file in options.files {
+    sources.push(Source { name: file.text(), text: io.read_text(file.path()) })
+    refuse_to_overwrite(file.path(), targets)
+  }
+
+  for output in outputs {
+    if output.path is some(file) and gets_messages(file) and not is_stream(file) {
+      fail failure(:bad_argument, "{output.label} would overwrite the report")
+    }
   }
 
   house = sheet_reader.parse(sheet_text) catch e {
@@ -183,12 +287,13 @@ fn run(options: Options) {
 
   tolerance = Tolerance { size: options.size_within, color: options.color_within }
   settings = clean.Settings { tolerance, snap: options.snap, suggest_at: options.suggest_at }
-  source = clean.Source { name: options.file.text(), text: copy_text }
-  cleaned = clean.clean(house, [source], settings) catch clean.BadCopy { name, mistake } {
+  cleaned = clean.clean(house, sources, settings) catch clean.BadCopy { name, mistake } {
     fail failure(:bad_content, "{name}:{mistake.line}:{mistake.column}: {mistake.message}")
   }
 
-  deliver(out, cleaned.texts[0]) catch e { fail unwritable(e) }
+  for output in outputs {
+    make(output, cleaned) catch e { fail unwritable(output, e) }
+  }
 
   // io.print_error would ignore a failed write. The names in a report are already safe to print.
   if Stderr.write(cleaned.report + "\n") is :failed(reason) {
@@ -207,7 +312,7 @@ fn main() -> u8 {
   options = cli.read<Options>("styleclean") catch e { return cli.report(e) }
 
   // Even a complaint would damage the input.
-  if gets_messages(options.file.path()) or gets_messages(options.styles.path()) {
+  if options.files.any(file => gets_messages(file.path())) or gets_messages(options.styles.path()) {
     return Problem.bad_argument.exit_code
   }
 

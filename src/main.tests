@@ -1,7 +1,7 @@
 // These tests run the real main on a simulated machine.
 import server/scenarios {
-  CommandResult, check_all_or_nothing, check_concurrent, read_file, run_command, start_command,
-  write_file,
+  CommandResult, check_all_or_nothing, check_concurrent, main_host, read_file, run_command,
+  start_command, write_file,
 }
 import ./samples { house_text }
 
@@ -219,5 +219,122 @@ test "a reader that goes away ends the tool with 141" with scenarios {
     process = start_command("-s house ad")
     process.close_output()
     expect process.wait_for_exit(1m) == 141
+  })
+}
+
+const price =
+  "<font Futura><size 18><weight bold><color #C8102E>PRICE</color></weight></size></font>"
+
+// The ticket's three ads.
+fn with_campaign(scene: fn()) {
+  with_tool(() => {
+    write_file(
+      "ad1",
+      """
+        <para Headline>Peach Week
+        <para Body>Now {price.replace("PRICE", "$2")} a pound.
+        <para Body><size 7>While supplies last.</size>
+
+        """,
+    )
+    write_file(
+      "ad2",
+      """
+        <para Body>Plums {price.replace("PRICE", "$3")}, figs {price.replace("PRICE", "$5")}.
+        <para Body><size 7>Limit <weight bold>two</weight> each.</size>
+
+        """,
+    )
+    write_file(
+      "spring/ad3",
+      "<para Body><size 7>Prices may vary.</size>\n<para Body>By <font Didot>Harbor</font>.\n",
+    )
+    scene()
+  })
+}
+
+// The result of a command that has to leave every file and folder as it was.
+fn run_saving_nothing(arguments: Str) -> CommandResult {
+  before = on_disk()
+  result = run_command(arguments)
+  expect on_disk() == before
+  result
+}
+
+fn on_disk() -> (Map<Text, List<u8>>, Bool) {
+  var found = (Map<Text, List<u8>>(), false)
+  main_host().edit_disk(disk => { found = (disk.files, disk.is_folder("clean")) })
+  found
+}
+
+test "a campaign is saved in a folder, with one report" with scenarios {
+  with_campaign(() => {
+    result = run_command("-s house ad1 ad2 spring/ad3 --out-dir clean/new")
+    expect result.exit_code == 0 and result.stdout == ""
+    expect result.stderr.starts_with("Overrides: 19 before, 12 after.\n")
+    expect result.stderr.contains("# For 3 paragraphs (ad1 line 3; ad2 line 2; spring/ad3 line 1).")
+    for (given, saved) in [("ad1", "ad1"), ("ad2", "ad2"), ("spring/ad3", "ad3")] {
+      expect read_file("clean/new/{saved}") == run_command("-s house {given}").stdout
+    }
+  })
+}
+
+test "one copy may have --out-dir, and its report is as usual" with scenarios {
+  with_tool(() => {
+    usual = run_command("-s house flyer")
+    expect run_command("-s house flyer --out-dir clean") == CommandResult { stderr: usual.stderr }
+    expect read_file("clean/flyer") == usual.stdout
+  })
+}
+
+test "several copies need --out-dir, which can't go with --out" with scenarios {
+  with_tool(() => {
+    expect run_saving_nothing("-s house ad flyer {each("", "-o out")}")
+      == refused(2, "several copies need --out-dir")
+    expect run_saving_nothing("-s house {each("ad", "ad flyer")} -o out --out-dir clean")
+      == refused(2, "--out can't go with --out-dir")
+    expect run_saving_nothing("-s house --out-dir clean").exit_code == 2
+  })
+}
+
+test "one bad input saves nothing, not even the folder" with scenarios {
+  with_tool(() => {
+    write_file("open", "Fine.\n<size 7>Small\n")
+    write_file("close", "print</size>\n")
+    (inputs, refusal) = each(
+      ("-s house ad open close", refused(1, "open:2:1: this tag is never closed")),
+      ("-s open ad flyer", refused(1, "open:1: expected NAME = VALUE")),
+      ("-s house ad x", refused(2, "x: no such file or folder")),
+      ("-s house ad .", refused(2, ".: it's a folder")),
+    )
+    expect run_saving_nothing("{inputs} --out-dir clean") == refusal
+  })
+}
+
+test "nothing is saved if an output would be an input, or another output" with scenarios {
+  with_tool(() => {
+    write_file("old/ad", "Old.\n")
+    write_file("old/house", "Old.\n")
+    (arguments, message) = each(
+      (
+        "ad old/ad --out-dir clean",
+        "clean/ad (from ad) and clean/ad (from old/ad) would be one file",
+      ),
+      ("flyer old/ad --out-dir old", "old/ad (from old/ad) would overwrite an input"),
+      ("old/house --out-dir .", "./house (from old/house) would overwrite an input"),
+      ("ad flyer --out-dir flyer", "--out-dir would overwrite an input"),
+    )
+    expect run_saving_nothing("-s house {arguments}") == refused(2, message)
+  })
+}
+
+test "a copy that can't be saved stops the run, and those before it stay" with scenarios {
+  with_campaign(() => {
+    write_file("clean/ad2/in-the-way", "")
+    expect run_command("-s house ad1 ad2 spring/ad3 --out-dir clean")
+      == refused(3, "can't write the cleaned copy: clean/ad2: it's a folder")
+    expect read_file("clean/ad1") == run_command("-s house ad1").stdout
+    expect read_file("clean/ad3") is none
+    expect run_command("-s house ad1 --out-dir flyer").exit_code == 3
   })
 }
