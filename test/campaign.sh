@@ -1,0 +1,97 @@
+#!/bin/sh
+# Runs campaigns among real links and redirections, and checks just what each run leaves.
+set -eu
+
+mkdir work shared
+printf '[paragraph Body]\nfont = Garamond\nsize = 10\nweight = regular\ncolor = #000\n' > shared/house
+printf '<size 7>a</size>\n<size 7>b</size>\n' > shared/ad
+cd work
+cp ../shared/house house
+echo '<size 7>c</size>' > ad1
+echo '<size 7>d</size>' > ad2
+: > log
+
+# Takes a command line and its exit code. What it prints is kept outside this folder.
+run() {
+  code=0
+  sh -c "\"\$0\" $1" "$PROGRAM" > ../out 2> ../err || code=$?
+  [ "$code" = "$2" ] || { echo "$1: it exited with $code: $(cat ../err)"; exit 1; }
+}
+
+snapshot() {
+  find . ../shared | sort
+  find . ../shared -type f ! -samefile log -exec cksum {} + | sort
+}
+
+# Takes a command line, and the end of the message that it has to be refused with, if any.
+expect_refusal() {
+  : > log
+  snapshot > ../before
+  run "$1" 2
+  snapshot | diff ../before - || { echo "$1: it saved something"; exit 1; }
+  said=$(cat ../out ../err log)
+  case "$said" in
+    *"${2:-}") if [ -n "${2:-}" ] || [ -z "$said" ]; then return; fi ;;
+  esac
+  echo "$1: it said: $said"
+  exit 1
+}
+
+# An input may be a link to a shared drive, even from inside the output folder.
+mkdir linked
+ln -s ../../shared/ad linked/ad
+ln -s ../../shared/house linked/house
+run '-s linked/house linked/ad ad1 --out-dir clean' 0
+run '-s linked/house linked/ad --out-dir .' 0
+cmp ad clean/ad
+run '-s linked/house ad1 --out-dir linked' 0
+cmp linked/ad1 clean/ad1
+expect_refusal '-s house ../shared/ad --out-dir linked' 'would overwrite an input'
+rm -r ad clean
+
+# A link in the folder can't send a save anywhere else.
+ln -s ../../shared/elsewhere linked/ad2
+run '-s house ad2 --out-dir linked' 3
+grep -q "can't write the cleaned copy: linked/ad2" ../err
+[ ! -e ../shared/elsewhere ]
+
+# One copy's output is another input or output, under another name.
+mkdir taken
+for link in 'ln ad1' 'ln -s ../ad1' 'ln house' 'ln -s ../house'; do
+  $link taken/ad2
+  expect_refusal '-s house ad1 ad2 --out-dir taken' 'would overwrite an input'
+  rm taken/ad2
+done
+
+ln -s ad1 taken/ad2
+expect_refusal '-s house ad1 ad2 --out-dir taken' 'would be one file'
+echo earlier > taken/ad1
+ln -f taken/ad1 taken/ad2
+expect_refusal '-s house ad1 ad2 --out-dir taken' 'would be one file'
+
+# If standard error is any input, nothing is written anywhere, whatever else is wrong.
+for input in house ad1 ad2; do
+  for options in '--out-dir clean' '--out-dir .' '' '--out-dir clean -o saved' 'x --out-dir clean'; do
+    expect_refusal "-s house ad1 ad2 $options 2>> $input"
+  done
+done
+
+# Nor is a copy saved over the report.
+for link in 'ln log' 'ln -s ../log'; do
+  rm taken/ad2
+  $link taken/ad2
+  expect_refusal '-s house ad1 ad2 --out-dir taken 2>> log' 'would overwrite the report'
+done
+
+# Standard output isn't used, so it can be anything.
+run '-s house ad1 ad2 --out-dir clean >> ad1' 0
+echo '<size 7>c</size>' | cmp - ad1
+
+# A name needn't be UTF-8.
+latin1=$(printf 'caf\351')
+cp ad1 "$latin1"
+run "-s house ad1 $latin1 --out-dir clean" 0
+cmp clean/ad1 "clean/$latin1"
+ln -s "$latin1" taken/ad1-link
+cp ad1 ad1-link
+expect_refusal "-s house ad1-link $latin1 --out-dir taken" 'would be one file'
