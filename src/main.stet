@@ -207,6 +207,14 @@ fn overwriter(input: Path, targets: Map<Identity, Output>) -> Output? {
   if output.path is not none or io.stat(destination(none))?.kind == :file { output } else { none }
 }
 
+// A disk that ignores case can take two new names for one file, which only shows once it's there.
+fn is_saved_already(output: Output, earlier: [Output], targets: Map<Identity, Output>) -> Bool {
+  path = destination(output.path)
+  found = identity.identify(path, false)
+  has_appeared = found.missing.is_empty() and not targets.has(found)
+  has_appeared and earlier.any(other => io.is_same_file(path, destination(other.path)))
+}
+
 fn unwritable(output: Output, error: io.Error) -> Failure {
   job = match output.content {
     :folder => "make the folder"
@@ -291,7 +299,15 @@ fn run(options: Options) {
     fail failure(:bad_content, "{name}:{mistake.line}:{mistake.column}: {mistake.message}")
   }
 
-  for output in outputs {
+  for at, output in outputs {
+    is_taken = is_saved_already(output, outputs[..at], targets) catch e {
+      fail unwritable(output, e)
+    }
+
+    if is_taken {
+      fail failure(:output_lost, "{output.label} would overwrite an earlier output")
+    }
+
     make(output, cleaned) catch e { fail unwritable(output, e) }
   }
 

@@ -338,3 +338,21 @@ test "a copy that can't be saved stops the run, and those before it stay" with s
     expect run_command("-s house ad1 --out-dir flyer").exit_code == 3
   })
 }
+
+test "on a disk that ignores case, one cleaned copy doesn't replace another" with scenarios {
+  with_tool(() => {
+    main_host().edit_disk(disk => { disk.ignores_case = true })
+    write_file("old/AD", "Old.\n")
+    command = "-s house ad old/AD --out-dir clean"
+    expect run_command(command)
+      == refused(3, "clean/AD (from old/AD) would overwrite an earlier output")
+    expect read_file("clean/ad") == cleaned_ad
+    expect run_saving_nothing(command).exit_code == 2
+  })
+}
+
+test "two runs of one campaign don't get in each other's way" with scenarios {
+  with_tool(
+    () => check_concurrent("-s house ad flyer --out-dir clean", "-s house flyer ad --out-dir clean")
+  )
+}
