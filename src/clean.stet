@@ -1,42 +1,61 @@
 // The whole job, from cluttered copy to cleaned copy and a report. It uses no ports.
+import ./adopt
 import ./copy_reader
 import ./copy_writer
 import ./document { Document, Paragraph }
-import ./fit
 import ./fit_rules
 import ./look { Value }
 import ./near { Tolerance }
 import ./places { Places }
 import ./report
 import ./sheet { Sheet }
+import ./sheet_reader
 import ./snap { Policy, Request }
 import ./suggest
 
-pub data Settings { tolerance: Tolerance, snap: List<Request>, suggest_at: Int }
+pub data Settings {
+  tolerance: Tolerance,
+  snap: List<Request>,
+  suggest_at: Int,
+  adopts: Bool = false,
+}
 
 // One tagged copy, and what to call it.
 pub data Source { name: Text, text: Text }
 pub data BadCopy { name: Text, mistake: copy_reader.CopyError }
 
-// `texts` has each cleaned copy, in the order that they were given.
-pub data Cleaned { texts: List<Text>, report: Text }
+// `texts` has each cleaned copy, in the order that they were given, and `sheet` is the sheet that
+// goes with them.
+pub data Cleaned { texts: List<Text>, sheet: Text, report: Text }
 
-pub fn clean(house: Sheet, sources: [Source], settings: Settings) -> Cleaned {
-  // Only copy that can't be read is refused.
-  claim succeeds == (every source in sources { copy_reader.parse(house, source.text) succeeds })
+pub fn clean(house_text: Str, sources: [Source], settings: Settings) -> Cleaned {
+  // Only a sheet or a copy that can't be read is refused.
+  claim succeeds
+    == (sheet_reader.parse(house_text) returns house
+      and every source in sources { copy_reader.parse(house, source.text) succeeds })
 
+  // The sheet only ever grows at its end, and only on request.
   claim if succeeds {
-    result.texts.size == sources.size and every at, source in sources {
-      if copy_reader.parse(house, source.text) returns before {
-        copy_reader.parse(house, result.texts[at]) returns after
-          and is_cleaned(house, settings.policy(house), before, after)
-          and (if settings.snap.is_empty() { looks_the_same(before, after) })
+    result.sheet.starts_with(house_text) and (settings.adopts or result.sheet == house_text)
+  }
+
+  // Looks and near matches go by the house's sheet, and the best styles by the one that's returned.
+  claim if succeeds and sheet_reader.parse(house_text) returns house {
+    sheet_reader.parse(result.sheet) returns styles
+      and styles.extends(house)
+      and result.texts.size == sources.size
+      and every at, source in sources {
+        if copy_reader.parse(house, source.text) returns before {
+          copy_reader.parse(styles, result.texts[at]) returns after
+            and is_cleaned(styles, settings.policy(house), before, after)
+            and (if settings.snap.is_empty() { looks_the_same(before, after) })
+        }
       }
-    }
   }
 
   // The report has a line for every near match, which says what was really done with it.
   claim if succeeds
+      and sheet_reader.parse(house_text) returns house
       and read_all(house, sources) returns originals
       and document.all_paragraphs(originals) returns before
       and near.find(house, before, settings.tolerance) returns found {
@@ -55,24 +74,28 @@ pub fn clean(house: Sheet, sources: [Source], settings: Settings) -> Cleaned {
   // A suggestion is only listed if it has as many uses as were asked for.
   claim before report.suggestion(_, _, listed, _) { listed.lines.size >= settings.suggest_at }
 
+  house = sheet_reader.parse(house_text)
   originals = read_all(house, sources)
-  policy = settings.policy(house)
-  restyled = originals.map(original => fit.restyle_all(house, policy.snap(original)))
-
   before = document.all_paragraphs(originals)
-  after = document.all_paragraphs(restyled)
-  places = places_in(sources, originals)
-  var findings: List<Text> = [report.summary(house, before, after)]
   misses = near.find(house, before, settings.tolerance)
+  near_values = Set.of(misses.map(miss => miss.found))
+
+  policy = settings.policy(house)
+  snapped = originals.map(original => policy.snap(original))
+  draft = best_draft(house_text, house, snapped, near_values, settings)
+  after = document.all_paragraphs(draft.copies)
+
+  places = places_in(sources, originals)
+  var findings: List<Text> = [report.summary(draft.styles, before, after)]
   findings += misses.map(
     miss => report.near_match(house, places, miss, policy.replacement(miss.found))
   )
+  findings += draft.adopted.map(style => report.adoption(style))
 
-  suggestions = suggest.suggest(house, after, settings.suggest_at)
-  near_values = Set.of(misses.map(miss => miss.found))
+  suggestions = suggest.suggest(draft.styles, after, settings.suggest_at)
   if not suggestions.is_empty() { findings.push("\nSuggested styles, to add to the sheet:") }
   for suggestion in suggestions {
-    findings.push("\n" + report.suggestion(house, places, suggestion, near_values))
+    findings.push("\n" + report.suggestion(draft.styles, places, suggestion, near_values))
   }
 
   prove every at, miss in misses {
@@ -80,8 +103,25 @@ pub fn clean(house: Sheet, sources: [Source], settings: Settings) -> Cleaned {
   }
 
   proof join_has_each(findings, "\n")
-  texts = restyled.map(cleaned => copy_writer.write(house, cleaned))
-  Cleaned { texts, report: findings.join("\n") }
+  texts = draft.copies.map(cleaned => copy_writer.write(draft.styles, cleaned))
+  Cleaned { texts, sheet: draft.sheet_text, report: findings.join("\n") }
+}
+
+// Restyles the copies, and then again with what that suggests, if it's to be adopted.
+fn best_draft(
+  house_text: Str,
+  house: Sheet,
+  copies: [Document],
+  near_values: Set<Value>,
+  settings: Settings,
+) -> adopt.Draft {
+  plain = adopt.draft(house_text, house, [], copies)
+  if not settings.adopts { return plain }
+
+  // Adopting a near match would turn a slip into a house value.
+  offered = suggest.suggest(house, document.all_paragraphs(plain.copies), settings.suggest_at)
+    .filter(style => style.near_matches(near_values).is_empty())
+  if offered.is_empty() { plain } else { adopt.adopt(house_text, house, offered, copies) }
 }
 
 // Each copy is read on its own, so no tag runs on into the next.

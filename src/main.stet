@@ -233,15 +233,13 @@ fn make(output: Output, cleaned: Cleaned) {
 
 fn run(options: Options) {
   // The files that were named are cleaned, with just the settings that were asked for.
-  claim before clean.clean(house, sources, settings) {
+  claim before clean.clean(sheet, sources, settings) {
     sources.size == options.files.size
       and (every at, file in options.files {
         source = sources[at]
         source.name == file.text() and io.read_text(file.path(), _) returned source.text
       })
-      and (any io.read_text(path, _) returned sheet {
-        path == options.styles.path() and sheet_reader.parse(sheet) returned house
-      })
+      and io.read_text(options.styles.path(), _) returned sheet
       and settings.snap == options.snap
       and settings.suggest_at == options.suggest_at
       and settings.tolerance == Tolerance { size: options.size_within, color: options.color_within }
@@ -289,14 +287,13 @@ fn run(options: Options) {
     }
   }
 
-  house = sheet_reader.parse(sheet_text) catch e {
-    fail failure(:bad_content, "{options.styles.text()}:{e.line}: {e.message}")
-  }
-
   tolerance = Tolerance { size: options.size_within, color: options.color_within }
   settings = clean.Settings { tolerance, snap: options.snap, suggest_at: options.suggest_at }
-  cleaned = clean.clean(house, sources, settings) catch clean.BadCopy { name, mistake } {
-    fail failure(:bad_content, "{name}:{mistake.line}:{mistake.column}: {mistake.message}")
+  cleaned = clean.clean(sheet_text, sources, settings) catch e {
+    fail failure(:bad_content, match e {
+      sheet_reader.SheetError { line, message } => "{options.styles.text()}:{line}: {message}"
+      clean.BadCopy { name, mistake } => "{name}:{mistake.line}:{mistake.column}: {mistake.message}"
+    })
   }
 
   for at, output in outputs {

@@ -394,6 +394,17 @@ pub fn with_named_places(report: Str, texts: [Text]) -> Text {
   lines.join("\n")
 }
 
+pub fn Line.has(self, suggested: Advice) -> Bool {
+  if suggested.is_paragraph { return @style == suggested.name }
+  @letters.any(each => each.style == suggested.name)
+}
+
+// The sheet with these suggestions after it, without their comments.
+pub fn with_adopted(sheet: Str, adopted: [Advice]) -> Text {
+  lines = adopted.flat_map(style => style.section.lines().filter(line => not line.starts_with("#")))
+  sheet + lines.map(line => "{line}\n").join("")
+}
+
 fn line_numbers(places: Str) -> List<Int> {
   places.split_in(ascii_set(" ,)")).filter_map(word => word.to_int())
 }

@@ -32,6 +32,10 @@ pub fn near_match(house: Sheet, places: Places, miss: NearMatch, replacement: Va
   "Not changed: {found} is {how_near} {nearest} ({found_at})."
 }
 
+pub fn adoption(adopted: Suggestion) -> Text {
+  "Adopted: {adopted.exception.base.kind()} {adopted.name}."
+}
+
 // A section that can be pasted into the style sheet as it is.
 pub fn suggestion(
   house: Sheet,
@@ -39,21 +43,24 @@ pub fn suggestion(
   suggested: Suggestion,
   near_values: Set<Value>,
 ) -> Text {
-  (kind, use, uses) = match suggested.exception.base {
-    :paragraph(_) => ("paragraph", "paragraph", "paragraphs")
-    :character(_) => ("character", "stretch", "stretches")
+  (use, uses) = match suggested.exception.base {
+    :paragraph(_) => ("paragraph", "paragraphs")
+    :character(_) => ("stretch", "stretches")
   }
 
-  values = suggested.exception.formatting.values()
   used_at = places.describe(suggested.lines)
   var out = "# For {suggested.lines.size.with_noun(use, uses)} ({used_at})."
-  for value in values.filter(value => near_values.has(value)) {
+  for value in suggested.near_matches(near_values) {
     out.add("\n# Its {value.attribute().name} is a near match, which you may want to snap instead.")
   }
 
-  out.add("\n[{kind} {suggested.name}]")
+  out + "\n" + section(house, suggested)
+}
+
+pub fn section(house: Sheet, suggested: Suggestion) -> Text {
+  var out = "[{suggested.exception.base.kind()} {suggested.name}]"
   if suggested.exception.base.style_name(house) is some(parent) { out.add("\nbased on = {parent}") }
-  for value in values {
+  for value in suggested.exception.formatting.values() {
     out.add("\n{value.attribute().name} = {house.palette.spell(value)}")
   }
 

@@ -17,6 +17,13 @@ pub data Sheet {
 // The style of a paragraph that doesn't name one.
 pub fn Sheet.default_style(self) -> ParagraphStyleId { ParagraphStyleId.at(@paragraph_styles, 0) }
 
+// Whether this has the other sheet's colors and styles just as they were, ahead of any of its own.
+pub fn Sheet.extends(self, other: Sheet) -> Bool {
+  @palette == other.palette
+    and @paragraph_styles.first_items(other.paragraph_styles.size) == other.paragraph_styles
+    and @character_styles.first_items(other.character_styles.size) == other.character_styles
+}
+
 pub fn Sheet.find_paragraph_style(self, name: Str) -> ParagraphStyleId? {
   claim (result is not none) == @paragraph_styles.any(style => style.name == name)
   claim if result is some(id) { @paragraph_styles[id].name == name }

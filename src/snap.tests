@@ -1,10 +1,10 @@
 import ./clean { Cleaned }
 import ./clutter { Step, cluttered }
 import ./model
-import ./samples { ads, house, house_text, usual }
+import ./samples { ads, house_text, usual }
 
 fn snapped(text: Str, requests: List<Request>, more_styles: Str = "") -> Cleaned {
-  clean.clean(house(more_styles), ads([text]), clean.Settings {
+  clean.clean(house_text() + more_styles, ads([text]), clean.Settings {
     tolerance: usual,
     snap: requests,
     suggest_at: 3,

@@ -36,6 +36,18 @@ pub fn suggest(house: Sheet, cleaned: [Paragraph], min_uses: Int) -> List<Sugges
   suggestions.sorted_by(suggestion => -suggestion.lines.size)
 }
 
+pub fn Base.kind(self) -> Str {
+  match self {
+    :paragraph(_) => "paragraph"
+    :character(_) => "character"
+  }
+}
+
+// The values that the style would set that are near matches.
+pub fn Suggestion.near_matches(self, near_values: Set<Value>) -> List<Value> {
+  @exception.formatting.values().filter(value => near_values.has(value))
+}
+
 pub fn Base.style_name(self, house: Sheet) -> Text? {
   match self {
     :paragraph(id) => house.paragraph_styles[id].name
