@@ -1,7 +1,9 @@
 # Notes
 
 ## Open questions
-None.
+- **Should `--adopt` work through a link that's inside the output folder and leads out of it?** With
+  `--out-dir . --adopt drive/new`, where `drive` is such a link, the save is denied with exit 3. It
+  would take the right to write any file, so for now, name the place that the link leads to.
 
 ## Rules that always hold
 1. Every character and every blank line comes out as it went in, with exactly the font, size, weight

@@ -1,4 +1,4 @@
-// The command: reads the arguments and the files, and writes the cleaned copies and the report.
+// The command: reads the arguments and the files, and writes the outputs and the report.
 import cli
 import file_details
 import io
@@ -18,6 +18,7 @@ data Options {
   styles: cli.File,                  // the house style sheet
   out: cli.File?,                    // save the cleaned copy here instead of printing it
   out_dir: cli.File?,                // save each cleaned copy in this folder, under its own name
+  adopt: cli.File?,                  // adopt the suggested styles, and save the new sheet here
   snap: List<Request>,               // change near matches: all, sizes, colors, or one value
   size_within: SizeTolerance = 0.5,  // how far from a house size is near
   color_within: ColorTolerance = 3,  // how far from a house color, in each channel, is near
@@ -34,6 +35,7 @@ Options is cli.Cli {
   styles as "-s --styles SHEET",
   out as "-o --out FILE",
   out_dir as "--out-dir FOLDER",
+  adopt as "--adopt FILE",
   snap as "--snap WHAT",
   size_within as "--size-within POINTS",
   color_within as "--color-within PERCENT",
@@ -53,7 +55,7 @@ fn failure(problem: Problem, message: Str) -> Failure { Failure { problem, messa
 // Something that a run makes or writes. `path` is none for standard output, and `label` is what a
 // refusal calls it.
 type Output { content: Content, path: Path?, label: Text }
-type Content = folder | cleaned_copy(Size)
+type Content = folder | sheet | cleaned_copy(Size)
 
 // The only files that are ever written are the outputs, which save_or_print writes all or nothing.
 claim never uses files except [files.read, deliver, io.make_folders]
@@ -137,7 +139,8 @@ fn is_stream(path: Path) -> Bool {
   })
 }
 
-// Lists the outputs in the order that they're made.
+// Lists the outputs in the order that they're made. The folder is first, since the sheet may go in
+// it.
 fn list_outputs(options: Options) -> List<Output> {
   var outputs = List<Output>()
   if options.out_dir is some(folder) {
@@ -145,6 +148,10 @@ fn list_outputs(options: Options) -> List<Output> {
     outputs.push(Output { content: :folder, path: folder.path(), label: "--out-dir" })
   } else if options.files.size > 1 {
     fail failure(:bad_argument, "several copies need --out-dir")
+  }
+
+  if options.adopt is some(file) {
+    outputs.push(Output { content: :sheet, path: file.path(), label: "--adopt" })
   }
 
   for at, file in options.files { outputs.push(output_for(options, file, at)) }
@@ -218,6 +225,7 @@ fn is_saved_already(output: Output, earlier: [Output], targets: Map<Identity, Ou
 fn unwritable(output: Output, error: io.Error) -> Failure {
   job = match output.content {
     :folder => "make the folder"
+    :sheet => "write the new sheet"
     :cleaned_copy(_) => "write the cleaned copy"
   }
 
@@ -227,6 +235,7 @@ fn unwritable(output: Output, error: io.Error) -> Failure {
 fn make(output: Output, cleaned: Cleaned) {
   match output.content {
     :folder => io.make_folders(destination(output.path))
+    :sheet => deliver(output.path, cleaned.sheet)
     :cleaned_copy(at) => deliver(output.path, cleaned.texts[at])
   }
 }
@@ -241,31 +250,35 @@ fn run(options: Options) {
       })
       and io.read_text(options.styles.path(), _) returned sheet
       and settings.snap == options.snap
+      and settings.adopts == (options.adopt is not none)
       and settings.suggest_at == options.suggest_at
       and settings.tolerance == Tolerance { size: options.size_within, color: options.color_within }
   }
 
-  // What's written is the cleaned copies, each to its own place, and there's no success unless they
-  // all were, and their report too.
+  // What's written is the cleaned copies and the new sheet, each to its own place.
   claim before deliver(out, text) {
     any clean.clean(_, _, _) returned cleaned {
-      any at, file in options.files {
-        out == place_for(options, file) and text == cleaned.texts[at]
-      }
+      (options.adopt is some(sheet) and out == sheet.path() and text == cleaned.sheet)
+        or any at, file in options.files {
+          out == place_for(options, file) and text == cleaned.texts[at]
+        }
     }
   }
 
+  // There's no success unless they all were, and the report too.
   claim if succeeds {
     any clean.clean(_, _, _) returned cleaned {
-      (every at, file in options.files {
-        deliver(place_for(options, file), cleaned.texts[at]) returned _
-      }) and any Stderr.write(bytes) returned :done { bytes == cleaned.report.bytes + ['\n'] }
+      (any Stderr.write(bytes) returned :done { bytes == cleaned.report.bytes + ['\n'] })
+        and (if options.adopt is some(sheet) { deliver(sheet.path(), cleaned.sheet) returned _ })
+        and every at, file in options.files {
+          deliver(place_for(options, file), cleaned.texts[at]) returned _
+        }
     }
   }
 
   // Nothing else is printed where the cleaned copy goes.
   claim never uses Stdout except [deliver]
-  claim deliver.calls.size <= options.files.size
+  claim deliver.calls.size <= options.files.size + if options.adopt is none { 0 } else { 1 }
 
   // main blames an io.Error on the inputs, so nothing else may fail with one.
   claim if fails io.Error(_) { io.read_text failed _ }
@@ -288,7 +301,13 @@ fn run(options: Options) {
   }
 
   tolerance = Tolerance { size: options.size_within, color: options.color_within }
-  settings = clean.Settings { tolerance, snap: options.snap, suggest_at: options.suggest_at }
+  settings = clean.Settings {
+    tolerance,
+    snap: options.snap,
+    suggest_at: options.suggest_at,
+    adopts: options.adopt is not none,
+  }
+
   cleaned = clean.clean(sheet_text, sources, settings) catch e {
     fail failure(:bad_content, match e {
       sheet_reader.SheetError { line, message } => "{options.styles.text()}:{line}: {message}"

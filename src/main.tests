@@ -307,7 +307,7 @@ test "one bad input saves nothing, not even the folder" with scenarios {
       ("-s house ad x", refused(2, "x: no such file or folder")),
       ("-s house ad .", refused(2, ".: it's a folder")),
     )
-    expect run_saving_nothing("{inputs} --out-dir clean") == refusal
+    expect run_saving_nothing("{inputs} --out-dir clean {each("", "--adopt new")}") == refusal
   })
 }
 
@@ -355,4 +355,112 @@ test "two runs of one campaign don't get in each other's way" with scenarios {
   with_tool(
     () => check_concurrent("-s house ad flyer --out-dir clean", "-s house flyer ad --out-dir clean")
   )
+}
+
+test "a campaign's recurring exceptions are adopted, and its copies are then clean" with scenarios {
+  with_campaign(() => {
+    sheet = each("new", "adopted/new")
+    expect run_command("-s house ad1 ad2 spring/ad3 --out-dir adopted --adopt {sheet}")
+      == CommandResult {
+        stderr: """
+          Overrides: 19 before, 1 after.
+          Adopted: paragraph Body 7pt.
+          Adopted: character Price Futura 18pt.
+
+          """,
+      }
+
+    expect run_command("-s {sheet} adopted/ad3") == CommandResult {
+      stdout: "<para Body 7pt>Prices may vary.\n<para Body>By <font Didot>Harbor</font>.\n",
+      stderr: "Overrides: 1 before, 1 after.\n",
+    }
+  })
+}
+
+test "a slip isn't adopted, and nothing is snapped to an adopted size" with scenarios {
+  slips =
+    ["Fruit", "Fish", "Bread"].map(word => "<para Subhead><size 13.9>{word}</size>\n").join("")
+  small = ["One", "Two", "Three"].map(word => "<para Body><size 7>{word}</size>\n").join("")
+  last = "<para Body><size 7.2>Four</size>\n"
+  expect_cleaned(
+    slips + small + last,
+    "{slips}<para Body 7pt>One\n<para Body 7pt>Two\n<para Body 7pt>Three\n{last}",
+    """
+      Overrides: 7 before, 4 after.
+      Not changed: size 13.9 is near 14 (lines 1, 2, 3).
+      Adopted: paragraph Body 7pt.
+
+      Suggested styles, to add to the sheet:
+
+      # For 3 paragraphs (lines 1, 2, 3).
+      # Its size is a near match, which you may want to snap instead.
+      [paragraph Subhead 13.9pt]
+      """,
+    options: "--adopt new --snap 7.2",
+  )
+}
+
+test "a style that no copy would use isn't adopted" with scenarios {
+  ad = """
+    <para Body><size 7>One</size>
+    <para Body><size 7>Two</size>
+    <para Body><size 7>Three</size>
+    <para Body>A<size 7>1</size> B<size 7>2</size> C<size 7>3</size>
+
+    """
+  expect_cleaned(
+    ad,
+    ad.replace("<size 7>", "<char 7pt>").replace("</size>", "</char>"),
+    "Overrides: 6 before, 0 after.\nAdopted: character 7pt.\n",
+    options: "--adopt new",
+  )
+}
+
+test "with nothing to adopt, the new sheet is just mine" with scenarios {
+  with_tool(() => {
+    expect run_command("-s house ad --adopt new -o out") == CommandResult { stderr: ad_report }
+    expect read_file("new") == house_text() and read_file("out") == cleaned_ad
+  })
+}
+
+test "the new sheet can't be an input or another output" with scenarios {
+  with_tool(() => {
+    (arguments, message) = each(
+      ("--adopt ./house", "--adopt would overwrite an input"),
+      ("flyer --out-dir clean --adopt flyer", "--adopt would overwrite an input"),
+      ("--out-dir clean --adopt clean/../house", "--adopt would overwrite an input"),
+      ("-o new --adopt ./new", "--adopt and --out would be one file"),
+      ("--out-dir clean --adopt clean", "--out-dir and --adopt would be one file"),
+      ("--out-dir clean --adopt clean/ad", "--adopt and clean/ad (from ad) would be one file"),
+    )
+    expect run_saving_nothing("-s house ad {arguments}") == refused(2, message)
+  })
+}
+
+test "the new sheet is saved before any copy" with scenarios {
+  with_tool(() => {
+    expect run_command("-s house ad --adopt missing/new {each("", "--out-dir clean")}")
+      == refused(3, "can't write the new sheet: missing/new: no such file or folder")
+    expect read_file("clean/ad") is none
+    expect run_command("-s house ad --adopt new -o missing/out").exit_code == 3
+    expect read_file("new") == house_text()
+  })
+}
+
+test "whatever fails, each file of a campaign is whole, and they're saved in order" with scenarios {
+  with_campaign(() => {
+    files: List<Text> = ["new", "clean/ad1", "clean/ad2"]
+    command = "-s house ad1 ad2 --out-dir clean --adopt new"
+    expect run_command(command).exit_code == 0
+    wanted = files.map(file => read_file(file))
+    for file in files { write_file(file, "old") }
+
+    passes = each(0..24)
+    main_host().edit_disk(disk => { disk.failing_changes = [passes] })
+    exit_code = run_command(command).exit_code
+    found = files.map(file => read_file(file))
+    saved = found.count(text => text != "old")
+    expect found[..saved] == wanted[..saved]
+    expect exit_code == 3 or (exit_code == 0 and saved == files.size)
+  })
 }

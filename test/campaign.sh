@@ -71,7 +71,8 @@ expect_refusal '-s house ad1 ad2 --out-dir taken' 'would be one file'
 
 # If standard error is any input, nothing is written anywhere, whatever else is wrong.
 for input in house ad1 ad2; do
-  for options in '--out-dir clean' '--out-dir .' '' '--out-dir clean -o saved' 'x --out-dir clean'; do
+  for options in '--out-dir clean' '--out-dir .' '' '--out-dir clean -o saved' 'x --out-dir clean' \
+      '--out-dir clean --adopt new' '--out-dir clean --adopt .'; do
     expect_refusal "-s house ad1 ad2 $options 2>> $input"
   done
 done
@@ -82,6 +83,31 @@ for link in 'ln log' 'ln -s ../log'; do
   $link taken/ad2
   expect_refusal '-s house ad1 ad2 --out-dir taken 2>> log' 'would overwrite the report'
 done
+
+# The new sheet is guarded in the same ways.
+ln -s clean/ad1 to-copy
+ln -s clean to-folder
+for sheet in to-copy to-folder/ad1 "$PWD/clean/../clean/ad1"; do
+  expect_refusal "-s house ad1 ad2 --out-dir clean --adopt '$sheet'" 'would be one file'
+done
+
+expect_refusal '-s house ad1 --out-dir clean --adopt to-folder/../house' 'would overwrite an input'
+expect_refusal '-s linked/house ad1 --adopt ../shared/house' 'would overwrite an input'
+expect_refusal '-s house ad1 --adopt log 2>> log' '--adopt would overwrite the report'
+for options in '--adopt log >> log' '--adopt /dev/stdout' '--adopt /dev/fd/1 -o /dev/stdout'; do
+  expect_refusal "-s house ad1 $options" 'would be one file'
+done
+
+# It may be a stream, or be on a shared drive. But a link in the output folder can't lead it there.
+run '-s house ad1 ../shared/ad --out-dir adopted --adopt /dev/stdout' 0
+grep -qxF '[paragraph Body 7pt]' ../out
+cp ../out expected
+rm linked/ad
+ln -s ../../shared linked/drive
+run '-s house ad1 ../shared/ad --out-dir linked --adopt linked/drive/new' 3
+[ ! -e ../shared/new ]
+run '-s house ad1 ../shared/ad --out-dir adopted --adopt linked/drive/new' 0
+cmp expected ../shared/new
 
 # Standard output isn't used, so it can be anything.
 run '-s house ad1 ad2 --out-dir clean >> ad1' 0
