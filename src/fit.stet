@@ -50,24 +50,27 @@ fn best_paragraph_style(house: Sheet, paragraph: Paragraph) -> ParagraphStyleId 
   // No choice needs fewer overrides.
   claim every other: ParagraphStyleId {
     if Int(other) < house.paragraph_styles.size {
-      total_cost(house, result, paragraph) <= total_cost(house, other, paragraph)
+      total_for(house, result, paragraph) <= total_for(house, other, paragraph)
     }
   }
 
   // The applied style only gives way to one that's strictly better.
   claim result == paragraph.style
-    or total_cost(house, result, paragraph) < total_cost(house, paragraph.style, paragraph)
+    or total_for(house, result, paragraph) < total_for(house, paragraph.style, paragraph)
+
+  costs = stretch_costs(house, paragraph)
 
   // Snapping can leave two runs alike, and they mustn't count twice in a tie.
   joined = paragraph.joined()
-  var best = paragraph.style, fewest = total_cost(house, paragraph.style, paragraph)
+  stretches = joined.runs.chunks_by(run => run.look)
+  var best = paragraph.style, fewest = total_cost(costs, paragraph.style)
   for id: ParagraphStyleId, _ in house.paragraph_styles {
-    invariant fewest == total_cost(house, best, paragraph)
+    invariant fewest == total_for(house, best, paragraph)
 
-    needed = total_cost(house, id, paragraph)
+    needed = total_cost(costs, id)
     wins_tie = needed == fewest
       and best != paragraph.style
-      and upheaval(house, id, joined) < upheaval(house, best, joined)
+      and upheaval(house, id, stretches, costs) < upheaval(house, best, stretches, costs)
     if needed < fewest or wins_tie {
       best = id
       fewest = needed
@@ -77,20 +80,52 @@ fn best_paragraph_style(house: Sheet, paragraph: Paragraph) -> ParagraphStyleId 
   best
 }
 
+spec fn total_for(house: Sheet, style: ParagraphStyleId, paragraph: Paragraph) -> Int {
+  fit_rules.total(house, style, document.stretch_looks(paragraph.runs))
+}
+
+// How many overrides a look needs under each paragraph style, if it has its best character style.
+type Costs = List<Int>
+
+fn stretch_costs(house: Sheet, paragraph: Paragraph) -> List<Costs> {
+  paragraph.stretches().map(run => look_costs(house, run.look))
+}
+
+// Paragraph styles that get the same attributes wrong cost the same. So the character styles are
+// searched at most 16 times, which matters once a campaign has adopted hundreds of each kind.
+fn look_costs(house: Sheet, wanted: Look) -> Costs {
+  claim result.size == house.paragraph_styles.size
+  claim every id: ParagraphStyleId {
+    if Int(id) < result.size { result[Int(id)] == fit_rules.fewest(house, id, wanted) }
+  }
+
+  var known: [Int?; 16] = [none; 16], costs = Costs()
+  for id: ParagraphStyleId, style in house.paragraph_styles {
+    wrong = style.look.mismatch(wanted)
+    needed =
+      known[wrong] else cost(house, id, best_character_style(house, id, wanted, none), wanted)
+    known[wrong] = needed
+    costs.push(needed)
+  }
+
+  costs
+}
+
 // How many overrides the paragraph needs in this style, if each stretch has its best character
 // style.
-fn total_cost(house: Sheet, style: ParagraphStyleId, paragraph: Paragraph) -> Int {
-  claim result == fit_rules.total(house, style, document.stretch_looks(paragraph.runs))
-
-  paragraph.stretches().sum(run => {
-    cost(house, style, best_character_style(house, style, run.look, run.style), run.look)
-  })
+fn total_cost(costs: [Costs], style: ParagraphStyleId) -> Int {
+  costs.sum(stretch => stretch[Int(style)])
 }
 
 // How many runs would change their character style. This settles a tie between two new paragraph
 // styles.
-fn upheaval(house: Sheet, style: ParagraphStyleId, paragraph: Paragraph) -> Int {
-  paragraph.runs.count(run => best_character_style(house, style, run.look, run.style) != run.style)
+fn upheaval(house: Sheet, style: ParagraphStyleId, stretches: [[Run]], costs: [Costs]) -> Int {
+  var changes = 0
+  for at, runs in stretches {
+    changes += runs.count(run => cost(house, style, run.style, run.look) > costs[at][Int(style)])
+  }
+
+  changes
 }
 
 // How many overrides it takes to get the look from these styles.

@@ -68,8 +68,8 @@ test "a full tie between new styles goes to the earlier in the sheet" {
 test "a stretch counts once, however many character styles it was tagged with" {
   styles = house()
   text = "<weight bold><size 9>a<char Strong>b</char>c</size></weight>"
-  expect total_cost(styles, styles.default_style(), copy_reader.parse(styles, text).paragraphs[0])
-    == 1
+  costs = stretch_costs(styles, copy_reader.parse(styles, text).paragraphs[0])
+  expect total_cost(costs, styles.default_style()) == 1
 }
 
 test "runs that end up alike are joined" {

@@ -124,6 +124,14 @@ pub spec fn Look.differences(self, other: Look) -> Int {
   Attribute.all.count(attribute => @get(attribute) != other.get(attribute))
 }
 
+// Which attributes two looks differ in, with a bit for each.
+pub fn Look.mismatch(self, other: Look) -> Int {
+  one_if(@font != other.font)
+    + 2 * one_if(@size != other.size)
+    + 4 * one_if(@weight != other.weight)
+    + 8 * one_if(@color != other.color)
+}
+
 // The manual formatting that turns this look into the wanted one.
 pub fn Look.overrides_for(self, wanted: Look) -> Formatting {
   // The overrides give exactly the wanted look, and no fewer would.
