@@ -1,4 +1,5 @@
 // Adds suggested styles to the sheet, and restyles the copies with them.
+import parallel
 import ./document { Document }
 import ./fit
 import ./report
@@ -36,7 +37,7 @@ pub fn draft(house_text: Str, house: Sheet, adopted: [Suggestion], copies: [Docu
     sheet_text,
     styles,
     adopted,
-    copies: copies.map(original => fit.restyle_all(styles, original)),
+    copies: parallel.map(copies, original => fit.restyle_all(styles, original)),
   }
 }
 
