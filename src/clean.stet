@@ -34,6 +34,8 @@ pub fn clean(house_text: Str, sources: [Source], settings: Settings) -> Cleaned 
     == (sheet_reader.parse(house_text) returns house
       and every source in sources { copy_reader.parse(house, source.text) succeeds })
 
+  claim if succeeds { result.texts.size == sources.size }
+
   // The sheet only ever grows at its end, and only on request.
   claim if succeeds {
     result.sheet.starts_with(house_text) and (settings.adopts or result.sheet == house_text)
@@ -43,7 +45,6 @@ pub fn clean(house_text: Str, sources: [Source], settings: Settings) -> Cleaned 
   claim if succeeds and sheet_reader.parse(house_text) returns house {
     sheet_reader.parse(result.sheet) returns styles
       and styles.extends(house)
-      and result.texts.size == sources.size
       and every at, source in sources {
         if copy_reader.parse(house, source.text) returns before {
           copy_reader.parse(styles, result.texts[at]) returns after

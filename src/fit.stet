@@ -66,6 +66,11 @@ fn best_paragraph_style(house: Sheet, paragraph: Paragraph) -> ParagraphStyleId 
   var best = paragraph.style, fewest = total_cost(costs, paragraph.style)
   for id: ParagraphStyleId, _ in house.paragraph_styles {
     invariant fewest == total_for(house, best, paragraph)
+    invariant every other: ParagraphStyleId {
+      if Int(other) < Int(id) { fewest <= total_for(house, other, paragraph) }
+    }
+
+    invariant best == paragraph.style or fewest < total_for(house, paragraph.style, paragraph)
 
     needed = total_cost(costs, id)
     wins_tie = needed == fewest
@@ -88,6 +93,13 @@ spec fn total_for(house: Sheet, style: ParagraphStyleId, paragraph: Paragraph) -
 type Costs = List<Int>
 
 fn stretch_costs(house: Sheet, paragraph: Paragraph) -> List<Costs> {
+  claim every id: ParagraphStyleId {
+    if Int(id) < house.paragraph_styles.size {
+      result.map(costs => costs[Int(id)])
+        == document.stretch_looks(paragraph.runs).map(wanted => fit_rules.fewest(house, id, wanted))
+    }
+  }
+
   paragraph.stretches().map(run => look_costs(house, run.look))
 }
 
@@ -101,6 +113,19 @@ fn look_costs(house: Sheet, wanted: Look) -> Costs {
 
   var known: [Int?; 16] = [none; 16], costs = Costs()
   for id: ParagraphStyleId, style in house.paragraph_styles {
+    invariant costs.size == Int(id)
+    invariant every at in 0..costs.size {
+      costs[at]
+        == fit_rules.fewest_among(house.character_styles, house.paragraph_styles[at].look, wanted)
+    }
+
+    invariant every below: Look {
+      if known[below.mismatch(wanted)] is some(fewest) {
+        fewest == fit_rules.fewest_among(house.character_styles, below, wanted)
+      }
+    }
+
+    proof fit_rules.only_mismatch_matters(house.character_styles, style.look, wanted)
     wrong = style.look.mismatch(wanted)
     needed =
       known[wrong] else cost(house, id, best_character_style(house, id, wanted, none), wanted)

@@ -41,6 +41,19 @@ pub spec fn fewest_among(styles: [CharacterStyle], below: Look, wanted: Look) ->
   )
 }
 
+// Paragraph styles that get the same attributes of a look wrong need just as many overrides for it.
+pub proof fn only_mismatch_matters(styles: [CharacterStyle], below: Look, wanted: Look) {
+  claim every other: Look {
+    if other.mismatch(wanted) == below.mismatch(wanted) {
+      fewest_among(styles, other, wanted) == fewest_among(styles, below, wanted)
+    }
+  }
+
+  if styles.size > 0 {
+    only_mismatch_matters(styles[..styles.size - 1], below, wanted)
+  }
+}
+
 // How many overrides the stretches need in this paragraph style, if each has its best character
 // style.
 pub spec fn total(house: Sheet, paragraph: ParagraphStyleId, stretches: [Look]) -> Int {

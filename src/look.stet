@@ -126,6 +126,8 @@ pub spec fn Look.differences(self, other: Look) -> Int {
 
 // Which attributes two looks differ in, with a bit for each.
 pub fn Look.mismatch(self, other: Look) -> Int {
+  claim 0 <= result < 16
+
   one_if(@font != other.font)
     + 2 * one_if(@size != other.size)
     + 4 * one_if(@weight != other.weight)

@@ -64,14 +64,9 @@ claim never uses files except [files.read, deliver, io.make_folders]
 claim before deliver(_, _) { clean.clean returned _ }
 claim before io.make_folders(_, _) { clean.clean returned _ }
 
-// The output has been found not to be any file that was read. Standard output is let off if it
-// isn't a file at all, since copy may be typed at the terminal that it's printed on.
+// The output has been found not to be any file that was read.
 claim before deliver(out, _) {
-  every io.read_text(input, _) returned _ {
-    are_apart(input, destination(out)) or any io.stat(path) returned found {
-      out is none and path == destination(out) and found?.kind != :file
-    }
-  }
+  every io.read_text(input, _) returned _ { is_safe_from(input, out) }
 }
 
 // Nothing goes to standard error until it's been found not to be an input, unless the command line
@@ -82,7 +77,17 @@ claim before io.report(_, _) { inputs_are_clear_of_messages() }
 claim before Stderr.write(_) { inputs_are_clear_of_messages() }
 
 // Nor is anything saved over the file that the report goes to.
-claim before deliver(out, _) {
+claim before deliver(out, _) { spares_report(out) }
+
+// Standard output is let off if it isn't a file at all, since copy may be typed at the terminal
+// that it's printed on.
+spec fn is_safe_from(input: Path, out: Path?) -> Bool {
+  are_apart(input, destination(out)) or any io.stat(path) returned found {
+    out is none and path == destination(out) and found?.kind != :file
+  }
+}
+
+spec fn spares_report(out: Path?) -> Bool {
   if out is some(file) { is_clear_of_messages(file) or is_stream(file) returned true }
 }
 
@@ -142,6 +147,22 @@ fn is_stream(path: Path) -> Bool {
 // Lists the outputs in the order that they're made. The folder is first, since the sheet may go in
 // it.
 fn list_outputs(options: Options) -> List<Output> {
+  claim if succeeds {
+    first = first_copy(options)
+    result.size == first + options.files.size
+      and (if options.out_dir is some(folder) {
+        result[0].content is :folder and result[0].path == folder.path()
+      })
+      and (if options.adopt is some(sheet) {
+        result[first - 1].content is :sheet and result[first - 1].path == sheet.path()
+      })
+      and every at in first..result.size {
+        result[at].content is :cleaned_copy(index)
+          and index == at - first
+          and result[at].path == place_for(options, options.files[index])
+      }
+  }
+
   var outputs = List<Output>()
   if options.out_dir is some(folder) {
     if options.out is not none { fail failure(:bad_argument, "--out can't go with --out-dir") }
@@ -156,6 +177,10 @@ fn list_outputs(options: Options) -> List<Output> {
 
   for at, file in options.files { outputs.push(output_for(options, file, at)) }
   outputs
+}
+
+spec fn first_copy(options: Options) -> Int {
+  (if options.out_dir is none { 0 } else { 1 }) + (if options.adopt is none { 0 } else { 1 })
 }
 
 fn output_for(options: Options, file: cli.File, at: Size) -> Output {
@@ -181,9 +206,21 @@ spec fn place_for(options: Options, file: cli.File) -> Path? {
 
 // Finds which file each output would be. No two may be the same.
 fn locate(outputs: [Output]) -> Map<Identity, Output> {
+  claim if succeeds {
+    every output in outputs { is_located(output, result) }
+  }
+
+  claim if succeeds {
+    every at, output in outputs {
+      every other in outputs[..at] { are_apart(destination(other.path), destination(output.path)) }
+    }
+  }
+
   makes_folders = outputs.any(output => output.content is :folder)
   var targets = Map<Identity, Output>()
-  for output in outputs {
+  for at, output in outputs {
+    invariant every done in outputs[..at] { is_located(done, targets) }
+
     target = identity.identify(destination(output.path), makes_folders) catch e {
       fail unwritable(output, e)
     }
@@ -196,6 +233,14 @@ fn locate(outputs: [Output]) -> Map<Identity, Output> {
   }
 
   targets
+}
+
+spec fn is_located(output: Output, targets: Map<Identity, Output>) -> Bool {
+  any identity.identify(path, _) returned target {
+    path == destination(output.path)
+      and targets.get(target) is some(found)
+      and found.path == output.path
+  }
 }
 
 fn refuse_to_overwrite(input: Path, targets: Map<Identity, Output>) {
@@ -265,7 +310,17 @@ fn run(options: Options) {
     }
   }
 
-  // There's no success unless they all were, and the report too.
+  claim before io.make_folders(folder, _) { options.out_dir?.path() == folder }
+
+  // The new sheet goes first, and nothing follows a save that failed.
+  claim before deliver(out, _) {
+    deliver never failed _
+      and (if options.adopt is some(sheet) {
+        out == sheet.path() or deliver(sheet.path(), _) returned _
+      })
+  }
+
+  // There's no success unless everything was written, and the report too.
   claim if succeeds {
     any clean.clean(_, _, _) returned cleaned {
       (any Stderr.write(bytes) returned :done { bytes == cleaned.report.bytes + ['\n'] })
@@ -290,11 +345,17 @@ fn run(options: Options) {
 
   var sources = List<Source>()
   for file in options.files {
+    invariant every io.read_text(input, _) returned _ {
+      every output in outputs { is_safe_from(input, output.path) }
+    }
+
     sources.push(Source { name: file.text(), text: io.read_text(file.path()) })
     refuse_to_overwrite(file.path(), targets)
   }
 
-  for output in outputs {
+  for at, output in outputs {
+    invariant every done in outputs[..at] { spares_report(done.path) }
+
     if output.path is some(file) and gets_messages(file) and not is_stream(file) {
       fail failure(:bad_argument, "{output.label} would overwrite the report")
     }
@@ -316,6 +377,15 @@ fn run(options: Options) {
   }
 
   for at, output in outputs {
+    invariant deliver.calls.size <= max(0, at - (if options.out_dir is none { 0 } else { 1 }))
+    invariant every done in outputs[..at] {
+      match done.content {
+        :folder => true
+        :sheet => deliver(done.path, cleaned.sheet) returned _
+        :cleaned_copy(index) => deliver(done.path, cleaned.texts[index]) returned _
+      }
+    }
+
     is_taken = is_saved_already(output, outputs[..at], targets) catch e {
       fail unwritable(output, e)
     }
@@ -325,6 +395,17 @@ fn run(options: Options) {
     }
 
     make(output, cleaned) catch e { fail unwritable(output, e) }
+  }
+
+  prove if options.adopt is some(sheet) { deliver(sheet.path(), cleaned.sheet) returned _ }
+  prove every at, file in options.files {
+    outputs[first_copy(options) + at].content is :cleaned_copy(index)
+      and index == at
+      and outputs[first_copy(options) + at].path == place_for(options, file)
+  }
+
+  prove every at, file in options.files {
+    deliver(place_for(options, file), cleaned.texts[at]) returned _
   }
 
   // io.print_error would ignore a failed write. The names in a report are already safe to print.
@@ -344,8 +425,11 @@ fn main() -> u8 {
   options = cli.read<Options>("styleclean") catch e { return cli.report(e) }
 
   // Even a complaint would damage the input.
-  if options.files.any(file => gets_messages(file.path())) or gets_messages(options.styles.path()) {
-    return Problem.bad_argument.exit_code
+  if gets_messages(options.styles.path()) { return Problem.bad_argument.exit_code }
+  for at, file in options.files {
+    invariant every done in options.files[..at] { is_clear_of_messages(done.path()) }
+
+    if gets_messages(file.path()) { return Problem.bad_argument.exit_code }
   }
 
   run(options) catch e {
