@@ -100,14 +100,31 @@ pub fn add_run(edit runs: List<Run>, take run: Run) {
   }
 }
 
+pub spec fn is_joined(runs: [Run]) -> Bool {
+  every at in 1..runs.size {
+    runs[at - 1].look != runs[at].look or runs[at - 1].style != runs[at].style
+  }
+}
+
 // Joins the runs that a change has left alike.
 pub fn Paragraph.joined(self) -> Paragraph {
   claim letters(result.runs) == letters(@runs)
     and stretch_looks(result.runs) == stretch_looks(@runs)
   claim result.style == @style and result.ending == @ending
+  claim every run in result.runs {
+    @runs.any(was => was.look == run.look and was.style == run.style)
+  }
+
+  claim is_joined(result.runs) and (if is_joined(@runs) { result.runs == @runs })
 
   var runs = List<Run>()
   for at, run in @runs {
+    invariant every kept in runs {
+      @runs.any(was => was.look == kept.look and was.style == kept.style)
+    }
+
+    invariant is_joined(runs) and (if is_joined(@runs) { runs == @runs[..at] })
+
     proof one_more(runs, run)
     proof one_more(@runs[..at], run)
     add_run(edit runs, run)

@@ -11,6 +11,12 @@ pub fn restyle_all(house: Sheet, original: Document) -> Document {
     fit_rules.is_restyled(house, paragraph, result.paragraphs[at])
   }
 
+  // Restyling a second time changes nothing.
+  claim every paragraph in result.paragraphs { fit_rules.is_settled(house, paragraph) }
+  claim every at, paragraph in original.paragraphs {
+    if fit_rules.is_settled(house, paragraph) { result.paragraphs[at] == paragraph }
+  }
+
   paragraphs = original.paragraphs.map(paragraph => restyle(house, paragraph).joined())
   Document { has_byte_order_mark: original.has_byte_order_mark, paragraphs }
 }
@@ -24,6 +30,8 @@ fn restyle(house: Sheet, paragraph: Paragraph) -> Paragraph {
   }
 
   claim fit_rules.is_restyled(house, paragraph, result)
+  claim fit_rules.fits_best(house, result)
+  claim if fit_rules.fits_best(house, paragraph) { result == paragraph }
 
   claim result.style == best_paragraph_style(house, paragraph)
   claim every at, run in paragraph.runs {

@@ -94,6 +94,18 @@ pub spec fn is_restyled(house: Sheet, before: Paragraph, after: Paragraph) -> Bo
     )
 }
 
+// No other style would need fewer overrides, for the paragraph or for any of its runs.
+pub spec fn fits_best(house: Sheet, paragraph: Paragraph) -> Bool {
+  has_best_style(house, paragraph.style, paragraph) and every run in paragraph.runs {
+    needed(house, paragraph.style, run.style, run.look) == fewest(house, paragraph.style, run.look)
+  }
+}
+
+// There's nothing left to restyle or to join.
+pub spec fn is_settled(house: Sheet, paragraph: Paragraph) -> Bool {
+  fits_best(house, paragraph) and document.is_joined(paragraph.runs)
+}
+
 // Nobody could do better by hand, with any paragraph style and any character style for each
 // stretch.
 pub proof fn no_choice_is_better(
@@ -112,5 +124,52 @@ pub proof fn no_choice_is_better(
   prove every n in 0..=choices.size {
     total(house, other, choices[..n].map(choice => choice.0))
       <= choices[..n].sum(((wanted, character)) => needed(house, other, character, wanted))
+  }
+}
+
+// Adopting never leaves more overrides. The best styles of a sheet that has grown do at least as
+// well as any choice from the house's own.
+pub proof fn more_styles_are_no_worse(
+  house: Sheet,
+  grown: Sheet,
+  applied: ParagraphStyleId,
+  paragraph: Paragraph,
+  other: ParagraphStyleId,
+) {
+  require grown.extends(house), has_best_style(grown, applied, paragraph)
+  require Int(other) < house.paragraph_styles.size
+
+  claim total(grown, paragraph.style, document.stretch_looks(paragraph.runs))
+    <= total(house, other, document.stretch_looks(paragraph.runs))
+
+  stretches = document.stretch_looks(paragraph.runs)
+  prove every wanted in stretches {
+    fewest(grown, other, wanted) <= fewest(house, other, wanted)
+  } by {
+    prefix_is_no_better(
+      grown.character_styles,
+      house.character_styles.size,
+      house.paragraph_styles[other].look,
+      wanted,
+    )
+  }
+
+  totals_compare(house, grown, other, stretches)
+  prove Int(other) < grown.paragraph_styles.size
+}
+
+proof fn totals_compare(house: Sheet, grown: Sheet, style: ParagraphStyleId, stretches: [Look]) {
+  require every wanted in stretches { fewest(grown, style, wanted) <= fewest(house, style, wanted) }
+
+  claim total(grown, style, stretches) <= total(house, style, stretches)
+}
+
+proof fn prefix_is_no_better(styles: [CharacterStyle], size: Size, below: Look, wanted: Look) {
+  require size <= styles.size
+
+  claim fewest_among(styles, below, wanted) <= fewest_among(styles[..size], below, wanted)
+
+  if size < styles.size {
+    prefix_is_no_better(styles[..styles.size - 1], size, below, wanted)
   }
 }

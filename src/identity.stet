@@ -16,7 +16,10 @@ pub fn identify(path: Path, makes_folders: Bool) -> Identity {
   // Where there's a file already, the system has the last word.
   claim if succeeds {
     any io.stat(asked) returned found {
-      asked == path and (if found is some(file) { result == of_existing(file) })
+      asked == path
+        and (if found is some(file) {
+          result == Identity { device: file.device, inode: file.inode }
+        })
     }
   }
 

@@ -312,6 +312,11 @@ fn run(options: Options) {
 
   claim before io.make_folders(folder, _) { options.out_dir?.path() == folder }
 
+  // Nothing is saved until all the outputs have been found to be different files.
+  claim before make(_, _) {
+    any list_outputs(_) returned outputs { locate(outputs) returned _ }
+  }
+
   // The new sheet goes first, and nothing follows a save that failed.
   claim before deliver(out, _) {
     deliver never failed _

@@ -19,6 +19,12 @@ pub fn Sheet.default_style(self) -> ParagraphStyleId { ParagraphStyleId.at(@para
 
 // Whether this has the other sheet's colors and styles just as they were, ahead of any of its own.
 pub fn Sheet.extends(self, other: Sheet) -> Bool {
+  claim if result {
+    @palette == other.palette
+      and (every at, style in other.paragraph_styles { @paragraph_styles.get(at) == style })
+      and (every at, style in other.character_styles { @character_styles.get(at) == style })
+  }
+
   @palette == other.palette
     and @paragraph_styles.first_items(other.paragraph_styles.size) == other.paragraph_styles
     and @character_styles.first_items(other.character_styles.size) == other.character_styles
