@@ -86,6 +86,19 @@ pub fn clean(house_text: Str, sources: [Source], settings: Settings) -> Cleaned 
   draft = best_draft(house_text, house, snapped, near_values, settings)
   after = document.all_paragraphs(draft.copies)
 
+  // Snapping and then restyling is all that has happened to each paragraph.
+  prove every at, original in originals {
+    every line, paragraph in draft.copies[at].paragraphs {
+      policy.is_snapped(original.paragraphs[line], snapped[at].paragraphs[line])
+        and fit_rules.is_restyled(draft.styles, snapped[at].paragraphs[line], paragraph)
+    }
+  }
+
+  // That's what it means to be cleaned.
+  prove every at, original in originals {
+    is_cleaned(draft.styles, policy, original, draft.copies[at])
+  }
+
   places = places_in(sources, originals)
   var findings: List<Text> = [report.summary(draft.styles, before, after)]
   findings += misses.map(

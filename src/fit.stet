@@ -121,12 +121,6 @@ fn look_costs(house: Sheet, wanted: Look) -> Costs {
 
   var known: [Int?; 16] = [none; 16], costs = Costs()
   for id: ParagraphStyleId, style in house.paragraph_styles {
-    invariant costs.size == Int(id)
-    invariant every at in 0..costs.size {
-      costs[at]
-        == fit_rules.fewest_among(house.character_styles, house.paragraph_styles[at].look, wanted)
-    }
-
     invariant every below: Look {
       if known[below.mismatch(wanted)] is some(fewest) {
         fewest == fit_rules.fewest_among(house.character_styles, below, wanted)

@@ -155,7 +155,6 @@ pub proof fn more_styles_are_no_worse(
   }
 
   totals_compare(house, grown, other, stretches)
-  prove Int(other) < grown.paragraph_styles.size
 }
 
 proof fn totals_compare(house: Sheet, grown: Sheet, style: ParagraphStyleId, stretches: [Look]) {
