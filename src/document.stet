@@ -27,6 +27,12 @@ pub data Document { has_byte_order_mark: Bool, paragraphs: List<Paragraph> }
 
 // The lines of several copies, as if they followed one another.
 pub fn all_paragraphs(documents: [Document]) -> List<Paragraph> {
+  // No line is left out, and none is added.
+  claim result.size == documents.sum(one => one.paragraphs.size)
+  claim every one in documents {
+    every paragraph in one.paragraphs { result.has(paragraph) }
+  }
+
   documents.flat_map(one => one.paragraphs)
 }
 
