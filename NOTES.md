@@ -64,9 +64,10 @@ The rest are the program's own:
 - No saved file can be standard error's file by any name, links included. But `/dev/stdout`,
   `/dev/stderr`, `/dev/fd/N` and a link straight to one are streams, so they can share its file.
 - Two outputs can't share a pipe, a terminal or a device either.
-- On a disk that ignores case, two new files such as `Ad` and `ad` only show as one once the first is
-  saved. The run then stops with exit 3, and keeps the first.
-- A link in the output folder is followed, but a save can't leave the folder that way. That's exit 3.
+- On a disk that ignores case, two new files such as `Ad` and `ad` only show as one once the first
+  is saved. The run then stops with exit 3, and keeps the first.
+- A link in the output folder is followed, but a save can't leave the folder that way. That's exit
+  3.
 - The output folder counts as an output. It's made before the new sheet is saved, so the sheet can
   go in it.
 - If several inputs have mistakes, only the first is named.

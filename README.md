@@ -3,7 +3,7 @@
 Replaces piles of manual formatting in tagged advertising copy with named styles from a house style
 sheet. Every character and blank line keeps exactly the font, size, weight and color that it had. It
 also reports near matches to house sizes and colors, and suggests styles for exceptions that keep
-recurring.
+recurring. It can clean a whole campaign at once, and adopt those suggestions as it goes.
 
 ## Running it
 
@@ -21,8 +21,8 @@ The cleaned copy goes to standard output:
     <para Body><size 7>Limit <char Strong>two</char> per customer.</size>
     <para Body><size 7>Prices may vary by store.</size>
 
-The report goes to standard error. Its suggestions can be pasted at the end of the sheet as they are.
-Don't put one first, since untagged lines have the sheet's first paragraph style.
+The report goes to standard error. Its suggestions can be pasted at the end of the sheet as they
+are. Don't put one first, since untagged lines have the sheet's first paragraph style.
 
     Overrides: 17 before, 6 after.
     Not changed: size 13.9 is near 14 (line 2).
@@ -42,6 +42,8 @@ A *stretch* is all the neighboring characters of a paragraph that look the same.
 |-|-|
 | `-s`, `--styles SHEET` | Names the house style sheet. It's required. |
 | `-o`, `--out FILE` | Saves the cleaned copy, all or nothing. It can't be one of the inputs, or the file that the report goes to. |
+| `--out-dir FOLDER` | Saves each cleaned copy there under its own file name, and makes the folder if it's missing. Several copies need it. It can't go with `--out`. |
+| `--adopt FILE` | Adopts the suggested styles, and saves the new sheet there. |
 | `--snap WHAT` | Changes near matches: `all`, `sizes`, `colors`, or one value from the report, such as `13.9` or `'#C9112E'`. It can be repeated. |
 | `--size-within POINTS` | How far from a house size is near. The default is 0.5. |
 | `--color-within PERCENT` | How far from a house color is near, in every channel or ink. The default is 3. |
@@ -50,7 +52,7 @@ A *stretch* is all the neighboring characters of a paragraph that look the same.
 Standard output can't be one of the inputs either. But after `> copy.txt`, the shell empties that
 file before the command starts, and the command can only complain.
 
-If standard error is the copy or the sheet, by any name, the command exits with 2 and writes nothing
+If standard error is any copy or the sheet, by any name, the command exits with 2 and writes nothing
 anywhere, whatever else is wrong. It's silent because a message would go into that very file.
 Terminals, pipes and `/dev/null` don't count. There are limits:
 - After `2> copy.txt`, the shell empties the file before the command starts.
@@ -58,13 +60,40 @@ Terminals, pipes and `/dev/null` don't count. There are limits:
   wherever it's sent.
 
 So that the report isn't lost, `-o clean 2> clean` is refused with a message and exit code 2, and
-nothing is saved. To get the cleaned copy and the report in one file, write `> both 2>&1`. With
-`> both 2> both`, one overwrites the other, and the command can't tell.
+nothing is saved. The same goes for every other saved file. To get the cleaned copy and the report
+in one file, write `> both 2>&1`. With `> both 2> both`, one overwrites the other, and the command
+can't tell.
 
-The exit code is 0 on success, 1 for a mistake in the copy or the sheet, 2 for a wrong option or
-redirection or a file that can't be read as UTF-8, and 3 if the cleaned copy or the report can't be
-written. The report comes last, so the copy may be saved without it. It's 141 if the copy is piped
+The exit code is 0 on success, 1 for a mistake in a copy or the sheet, 2 for a wrong option or
+redirection or a file that can't be read as UTF-8, and 3 if an output or the report can't be
+written. The report comes last, so the files may be saved without it. It's 141 if the copy is piped
 to a closed reader.
+
+## Campaigns
+
+    out/styleclean -s house ad1 ad2 spring/ad3 --out-dir clean --adopt new
+
+This saves the sheet `new`, and then `clean/ad1`, `clean/ad2` and `clean/ad3`. Each copy is read on
+its own. There's one report, whose counts are totals, and whose places name the copies, as in
+`(ad1 lines 2, 5; spring/ad3 line 1)`.
+
+`--adopt` works with one copy too. The new sheet is yours, byte for byte, and then a section for
+each style that the run would have suggested. It leaves out a suggestion that holds a near match,
+and then any that no cleaned copy would use. The copies are cleaned with the new sheet, but near
+matches and `--snap` go by yours alone. The report lists what was adopted, and suggests what still
+recurs.
+
+    Overrides: 19 before, 1 after.
+    Adopted: paragraph Body 7pt.
+    Adopted: character Price Futura 18pt.
+
+Nothing is saved, not even the folder, if an input is bad, if an output would be an input, or if two
+outputs would be one file. So `a/ad` and `b/ad` can't be cleaned together. Each file is saved whole
+or not at all. If one can't be, the command stops with 3, and those already saved stay. On a disk
+that ignores case, two new files such as `Ad` and `ad` are only caught in that way, after the first.
+
+The command may read any file, so an input can be a link to a shared drive. It may only write its
+outputs, and can't save through a link that's in the output folder and leads out of it.
 
 ## Tagged copy
 
@@ -103,7 +132,8 @@ The house sizes and colors are the named colors, and every size and color that a
 
 ## How sure it is
 
-**Proved,** for any sheet and any copy, once they've been read:
+**Proved,** for any sheet and any copies, once they've been read. With `--adopt`, the styles are the
+new sheet's, as it reads back, and the house values are still your own sheet's.
 - Every character, line ending and byte order mark stays. With no `--snap`, so does every look.
 - Every blank line has a look, and the other rules in this list cover it as they do a character.
 - No other choice of paragraph and character styles would need fewer overrides, counting one for
@@ -114,9 +144,14 @@ The house sizes and colors are the named colors, and every size and color that a
   never change.
 - The report has a line for every near match, to a named color or to any style's size or color, and
   it says truly whether that value was changed. The near matches, their nearest house values and
-  their line numbers are found exactly. Spelling them out in the report is only tested.
+  their lines are found exactly. Spelling them out in the report, with each copy's name and line
+  numbers, is only tested.
 - A suggestion is listed with at least as many uses as `--suggest-at` asks for. That those uses are
   real, that the style saves overrides, and that anything is suggested at all, are only tested.
+- The new sheet starts with yours, byte for byte. No choice of your own styles would need fewer
+  overrides than its styles leave, so adopting never leaves more.
+- Restyling what's been restyled changes nothing. That a saved copy then comes back byte for byte
+  from a second run is only tested.
 
 These are proved too:
 - Working out inheritance gives a style what it sets itself, and the rest from the style that it's
@@ -125,32 +160,37 @@ These are proved too:
   up, for a tag or for `based on`, only finds one with exactly that name.
 - The command cleans the files that were named, with the options that were given. Reading the
   options is only tested.
-- The only file that it writes is the output, after asking the system whether that's one of the
-  inputs. That goes for standard output too.
+- It only writes the outputs, each with the text that's meant for it, and makes no folder but
+  `--out-dir`. It does none of that until every input has been read and cleaned.
+- It first finds that each output, standard output included, isn't an input or another output. For a
+  file that exists, that goes by what the system says. Working out where a path will lead once the
+  folder or the file has been made is only tested.
 - Once the command line is understood, it writes no report or message without first asking the
-  system whether standard error is the copy or the sheet, and none if it's told so. If the system
+  system whether standard error is any copy or the sheet, and none if it's told so. If the system
   can't tell, it goes ahead. That the silent exit has code 2 is only tested.
-- It asks the same of `--out`, and doesn't save over the file that the report goes to. A stream such
-  as `/dev/stdout` is let off, and telling which paths are streams is only tested.
-- If cleaning ends with exit code 0, the whole report was written, and with no `--out`, exactly the
-  cleaned copy was printed. What a saved file holds, and that a save is all or nothing, are only
-  tested.
+- It asks the same of each saved file, and doesn't save over the file that the report goes to. A
+  stream such as `/dev/stdout` is let off, and telling which paths are streams is only tested.
+- The new sheet is saved before any copy, and nothing is saved after a save that failed.
+- If cleaning ends with exit code 0, every output and the whole report were written. If the copy
+  goes to standard output, exactly the cleaned copy was printed. What a saved file is called in the
+  folder, what it holds, and that a save is all or nothing, are only tested.
 
-**Checked on every run:** the cleaned copy is read back before it's written, and has to have the
-intended characters, blank lines, looks and styles. If it doesn't, the program stops and writes
-nothing. That check, and no proof of the writer, is what carries the rules above over to the written
-text. It uses the same reader as the input, so it can't notice a tag or a sheet that's misread.
+**Checked on every run:** each cleaned copy is read back before it's written, and has to have the
+intended characters, blank lines, looks and styles. The new sheet is read back too, and has to have
+all your colors and styles just as they were. If not, the program stops and writes nothing. Those
+checks, and no proof of the writers, are what carry the rules above over to the written text. They
+use the same readers as the input, so they can't notice a tag or a sheet that's misread.
 
 **Only tested:**
 - Reading the copy and the sheet, including what each spelling of a size, a weight or a color means,
   and which tags apply to a character or a blank line.
 - That the writer leaves out needless tags, and that the read-back check never has to stop it.
 - Ties between styles that weren't applied, and the report's counts of overrides.
-- Which styles are suggested, and the rest of the report.
+- Which styles are suggested or adopted, and the rest of the report.
 
 The tests make up style sheets and cluttered copy, and compare the looks, styles, counts, near
-matches and suggestions with an independent model. They also check that cleaning twice changes
-nothing more, and that a crash or a failing disk leaves no half-written file.
+matches, suggestions and adopted styles with an independent model. They also check that cleaning
+twice changes nothing more, and that a crash or a failing disk leaves no half-written file.
 
-A catalog of 20,000 paragraphs takes about a second against 50 styles of each kind, and 13 seconds
-against 200 of each, since every pair of styles is tried.
+A campaign of 500 ads, of 400 lines each, takes about 2 seconds and 550 MB on four cores. The time
+grows with the number of styles: it's 5 seconds if 1,000 are adopted, and 20 if 5,000 are.
