@@ -162,9 +162,9 @@ These are proved too:
   options is only tested.
 - It only writes the outputs, each with the text that's meant for it, and makes no folder but
   `--out-dir`. It does none of that until every input has been read and cleaned.
-- It first finds that each output, standard output included, isn't an input or another output. For a
-  file that exists, that goes by what the system says. Working out where a path will lead once the
-  folder or the file has been made is only tested.
+- It first finds that each output isn't an input or another output. That goes for standard output
+  too, though it may be an input if it's a terminal, a pipe or a device. For a file that exists, the
+  system decides. Working out where a path will lead once it's been made is only tested.
 - Once the command line is understood, it writes no report or message without first asking the
   system whether standard error is any copy or the sheet, and none if it's told so. If the system
   can't tell, it goes ahead. That the silent exit has code 2 is only tested.
