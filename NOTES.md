@@ -1,15 +1,18 @@
 # Notes
 
 ## Open questions
-- **Should `--adopt` work through a link that's inside the output folder and leads out of it?** With
-  `--out-dir . --adopt drive/new`, where `drive` is such a link, the save is denied with exit 3. It
-  would take the right to write any file, so for now, name the place that the link leads to.
+- **Should a line with no `<para>` tag lose a character style that I applied to all of it?** For now
+  rule 3 keeps it, and its characters count as being in a character style. So
+  `<char Fine>Prices may vary.</char>` stays in Body and Fine, even if Legal looks just the same.
+- **Is an accent that's typed apart from its letter a character of its own?** For now it is, since
+  a character is one Unicode code point. That only matters in a close count on an untagged line.
 
 ## Rules that always hold
 1. Every character and every blank line comes out as it went in, with exactly the font, size, weight
    and color it had, apart from near matches that I asked to change.
 2. No other choice of house styles would need fewer overrides.
-3. When styles fit equally well, the one that I already applied is kept.
+3. When styles fit equally well, the one that I already applied is kept. A line with no `<para>` tag
+   has no applied paragraph style.
 4. A near match to a house color or size is reported. It's changed only if I ask, and then only to
    the nearest house value.
 5. A suggested style is for an exception that really recurs, and adding it to the sheet really
@@ -20,6 +23,10 @@
 8. Adopting never changes how anything looks, never alters one of my styles, and never leaves more
    overrides than the same run without it.
 9. Cleaning a saved copy again with the saved sheet, and no `--snap`, gives it back unchanged.
+10. A line with no `<para>` tag that's formatted wholly by hand, and looks throughout just like one
+    of my paragraph styles, comes out in such a style with no other tags.
+11. The rule for lines with no `<para>` tag never changes how a tagged line comes out with the same
+    sheet.
 
 ## Other rules
 The owner has decided these:
@@ -38,10 +45,19 @@ The owner has decided these:
   then those that no cleaned copy would use. Near matches and `--snap` go by my sheet alone.
 - No output can be an input or another output, by any name. The new sheet is saved first, and a file
   that can't be saved stops the run.
+- A save can't go through a link that's in the output folder and leads out of it. That's exit 3, even
+  for `--adopt`.
+- Of the paragraph styles that need the fewest overrides, a line with no `<para>` tag gets the one
+  that leaves the fewest of its characters in character styles. A space, `é`, `<<` and a blank line
+  are one each. Looks are taken after `--snap`, and adopted styles take part like any other.
+- If that leaves several, the sheet's first wins if it's among them. Otherwise it's a tie between
+  new paragraph styles, as below.
 
 The rest are the program's own:
 - The applied paragraph style is kept in a tie even if another would need fewer character styles.
   Text with no character style keeps none in a tie.
+- An applied character style is judged under the paragraph style that the line ends up with. It
+  gives way if another, or none, fits strictly better there.
 - Between new paragraph styles that fit equally well, the one that changes the fewest character
   styles wins. Between new character styles, no style wins, and then the one that sets the least.
   After that, the earlier in the sheet wins.
@@ -66,8 +82,7 @@ The rest are the program's own:
 - Two outputs can't share a pipe, a terminal or a device either.
 - On a disk that ignores case, two new files such as `Ad` and `ad` only show as one once the first
   is saved. The run then stops with exit 3, and keeps the first.
-- A link in the output folder is followed, but a save can't leave the folder that way. That's exit
-  3.
+- A link in the output folder is followed if it stays inside the folder.
 - The output folder counts as an output. It's made before the new sheet is saved, so the sheet can
   go in it.
 - If several inputs have mistakes, only the first is named.
