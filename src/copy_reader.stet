@@ -80,7 +80,7 @@ fn read_paragraph(house: Sheet, edit scanner: scan.Scanner, edit open: OpenTags)
         runs.push((after_last_opening else open.effect()).run(house, style, ""))
       }
 
-      return Paragraph { style, runs, ending }
+      return Paragraph { style, is_style_chosen: named is not none, runs, ending }
     }
   }
 }

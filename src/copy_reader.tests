@@ -14,6 +14,11 @@ test "a line that names no paragraph style has the sheet's first" {
   expect seen("<para Headline>a\nb\r\nc\rd\n") == "a:24:700/b:10:400/c:10:400/d:10:400/"
 }
 
+test "only a <para> tag chooses a line's style, even if it names the sheet's first" {
+  read = parse(house(), "<para Body>a\nb\n<size 7><para Body>\n</size>\n")
+  expect read.paragraphs.map(line => line.is_style_chosen) == [true, false, true, false, false]
+}
+
 test "tags nest, overlap and run on into later lines" {
   expect seen("<size 8>a<size 9>b</size>c</size>d") == "a:8:400 b:9:400 c:8:400 d:10:400"
   expect seen("<size 8>a<weight 500>b</size>c</weight>") == "a:8:400 b:8:500 c:10:500"

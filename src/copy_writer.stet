@@ -19,7 +19,7 @@ pub fn write(house: Sheet, wanted: Document) -> Text {
 // Whether the text has just the document's characters and blank lines, with their looks and styles.
 fn reads_back(house: Sheet, text: Str, wanted: Document) -> Bool {
   found = copy_reader.parse(house, text) catch _ { return false }
-  found == wanted
+  found.matches(wanted)
 }
 
 fn write_paragraph(edit out: Text, house: Sheet, paragraph: Paragraph) {

@@ -37,7 +37,20 @@ test "the check refuses text that differs in any way" {
   expect not reads_back(house(), wrong, wanted)
 }
 
+test "the check refuses other styles, line endings or marks, even if the looks are the same" {
+  styles = house("[paragraph Twin]\nbased on = Body")
+  wanted = copy_reader.parse(styles, "<weight bold>a</weight>\n")
+  wrong = each(
+    "<para Twin><weight bold>a</weight>\n",
+    "<char Strong>a</char>\n",
+    "<weight bold>a</weight>\r\n",
+    "\u{FEFF}<weight bold>a</weight>\n",
+  )
+  expect reads_back(styles, "<para Body><weight bold>a</weight>\n", wanted)
+  expect not reads_back(styles, wrong, wanted)
+}
+
 test "any copy reads back the same" (steps: List<Step>) {
   text = cluttered(steps)
-  expect copy_reader.parse(house(), rewritten(text)) == copy_reader.parse(house(), text)
+  expect copy_reader.parse(house(), rewritten(text)).matches(copy_reader.parse(house(), text))
 }

@@ -19,11 +19,28 @@ pub fn with_lf_endings(text: Str) -> Text { text.replace("\r\n", "\n").replace("
 // run, and that's the only kind with no text.
 pub data Run { text: Text, look: Look, style: CharacterStyleId? }
 
-// One line of the copy.
-pub data Paragraph { style: ParagraphStyleId, runs: List<Run>, ending: Ending }
+// One line of the copy. Its style is chosen by a <para> tag or by restyling. Until then, it just
+// has the sheet's first.
+pub data Paragraph {
+  style: ParagraphStyleId,
+  is_style_chosen: Bool,
+  runs: List<Run>,
+  ending: Ending,
+}
 
 // The last paragraph, which may be empty, is the only one that ends with :end_of_copy.
 pub data Document { has_byte_order_mark: Bool, paragraphs: List<Paragraph> }
+
+// Whether the two have the same characters and blank lines, with the same looks and styles. It
+// doesn't matter which of those styles were chosen.
+pub fn Document.matches(self, other: Document) -> Bool {
+  @has_byte_order_mark == other.has_byte_order_mark
+    and @paragraphs.size == other.paragraphs.size
+    and every at, mine in @paragraphs {
+      theirs = other.paragraphs[at]
+      mine.style == theirs.style and mine.runs == theirs.runs and mine.ending == theirs.ending
+    }
+}
 
 // The lines of several copies, as if they followed one another.
 pub fn all_paragraphs(documents: [Document]) -> List<Paragraph> {
@@ -117,6 +134,7 @@ pub fn Paragraph.joined(self) -> Paragraph {
   claim letters(result.runs) == letters(@runs)
     and stretch_looks(result.runs) == stretch_looks(@runs)
   claim result.style == @style and result.ending == @ending
+  claim result.is_style_chosen == @is_style_chosen
   claim every run in result.runs {
     @runs.any(was => was.look == run.look and was.style == run.style)
   }
@@ -136,7 +154,7 @@ pub fn Paragraph.joined(self) -> Paragraph {
     add_run(edit runs, run)
   }
 
-  Paragraph { style: @style, runs, ending: @ending }
+  Paragraph { ..self, runs }
 }
 
 // The first run of each stretch. Overrides are counted by stretch, so that the count doesn't depend

@@ -49,7 +49,7 @@ fn restyle(house: Sheet, paragraph: Paragraph) -> Paragraph {
     runs,
     (was, now) => now.look == was.look and fit_rules.is_well_styled(house, style, was.style, now),
   )
-  Paragraph { style, runs, ending: paragraph.ending }
+  Paragraph { style, is_style_chosen: true, runs, ending: paragraph.ending }
 }
 
 fn best_paragraph_style(house: Sheet, paragraph: Paragraph) -> ParagraphStyleId {

@@ -90,6 +90,7 @@ pub spec fn Policy.is_snapped_look(self, before: Look, after: Look) -> Bool {
 // Each look is snapped, and the text and its styles are left alone.
 pub spec fn Policy.is_snapped(self, before: Paragraph, after: Paragraph) -> Bool {
   after.style == before.style
+    and after.is_style_chosen == before.is_style_chosen
     and after.ending == before.ending
     and document.each_letter(
       before.runs,
@@ -137,7 +138,7 @@ fn Policy.snap_paragraph(self, paragraph: Paragraph) -> Paragraph {
     runs,
     (was, now) => now.style == was.style and @is_snapped_look(was.look, now.look),
   )
-  Paragraph { style: paragraph.style, runs, ending: paragraph.ending }
+  Paragraph { ..paragraph, runs }
 }
 
 pub fn Policy.snap(self, original: Document) -> Document {
