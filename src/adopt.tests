@@ -79,7 +79,7 @@ test "with any campaign, adopting is like pasting in the suggestions that would 
   expect result.sheet == model.with_adopted(campaign.sheet, used)
 
   known = model.house(result.sheet)
-  expect result.texts.map(text => known.lines(text)) == restyled
+  expect result.texts.map(text => known.cleaned_lines(text)) == restyled
 
   var opening: List<Text> = [known.summary(campaign.texts.join(""), result.texts.join(""))]
   opening += without.report.split_text("\n\n")[0].lines()[1..].map(line => copy line)

@@ -31,7 +31,7 @@ test "with any sheet, every character and blank line keeps its look" (seed: u64)
 test "with any sheet, the styles are the best, and each tie goes as NOTES.md says" (seed: u64) {
   job = jobs.job(seed)
   known = model.house(job.sheet)
-  expect known.lines(cleaned(job).texts[0])
+  expect known.cleaned_lines(cleaned(job).texts[0])
     == known.lines(job.text).map(line => known.restyled(line))
 }
 
@@ -73,7 +73,7 @@ test "with any sheet, --snap is like correcting just those values by hand" (
   findings =
     known.findings(job.text, value => first.covers(known, value) or second.covers(known, value))
   expect known.reported(result.report) == findings
-  expect known.lines(result.texts[0])
+  expect known.cleaned_lines(result.texts[0])
     == known.lines(job.text).map(line => known.restyled(line.corrected(findings)))
   expect result.report.lines()[0] == known.summary(job.text, result.texts[0])
 }
@@ -97,7 +97,7 @@ test "with any sheet, the tolerances decide what's reported and snapped" (seed: 
   result = clean(job.sheet, ads([job.text]), settings)
   findings = known.findings(job.text, _ => true)
   expect known.reported(result.report) == findings
-  expect known.lines(result.texts[0])
+  expect known.cleaned_lines(result.texts[0])
     == known.lines(job.text).map(line => known.restyled(line.corrected(findings)))
 }
 

@@ -72,6 +72,7 @@ fn best_paragraph_style(house: Sheet, paragraph: Paragraph) -> ParagraphStyleId 
   joined = paragraph.joined()
   stretches = joined.runs.chunks_by(run => run.look)
   var best = paragraph.style, fewest = total_cost(costs, paragraph.style)
+  var fewest_styled = styled_characters(house, paragraph.style, paragraph, costs)
   for id: ParagraphStyleId, _ in house.paragraph_styles {
     invariant fewest == total_for(house, best, paragraph)
     invariant every other: ParagraphStyleId {
@@ -81,12 +82,17 @@ fn best_paragraph_style(house: Sheet, paragraph: Paragraph) -> ParagraphStyleId 
     invariant best == paragraph.style or fewest < total_for(house, paragraph.style, paragraph)
 
     needed = total_cost(costs, id)
+    if needed > fewest { continue }
+
+    styled = styled_characters(house, id, paragraph, costs)
     wins_tie = needed == fewest
+      and styled == fewest_styled
       and best != paragraph.style
       and upheaval(house, id, stretches, costs) < upheaval(house, best, stretches, costs)
-    if needed < fewest or wins_tie {
+    if needed < fewest or styled < fewest_styled or wins_tie {
       best = id
       fewest = needed
+      fewest_styled = styled
     }
   }
 
@@ -142,6 +148,29 @@ fn look_costs(house: Sheet, wanted: Look) -> Costs {
 // style.
 fn total_cost(costs: [Costs], style: ParagraphStyleId) -> Int {
   costs.sum(stretch => stretch[Int(style)])
+}
+
+// How many characters this paragraph style would leave in character styles. That only has a say
+// for a line with no <para> tag, so it's 0 for any other.
+fn styled_characters(
+  house: Sheet,
+  style: ParagraphStyleId,
+  paragraph: Paragraph,
+  costs: [Costs],
+) -> Int {
+  if paragraph.is_style_chosen { return 0 }
+
+  var styled = 0, stretch = 0
+  for at, run in paragraph.runs {
+    if at > 0 and paragraph.runs[at - 1].look != run.look { stretch += 1 }
+    fewest = costs[stretch][Int(style)]
+    keeps_one = run.style is not none and cost(house, style, run.style, run.look) == fewest
+    if keeps_one or cost(house, style, none, run.look) > fewest {
+      styled += if run.text.is_empty() { 1 } else { run.text.char_count() }
+    }
+  }
+
+  styled
 }
 
 // How many runs would change their character style. This settles a tie between two new paragraph

@@ -91,7 +91,9 @@ test "by the model, the look is the same, the styles are the best and ties are k
       == was.letters.map(letter => (letter.char, letter.values))
     total = known.fewest_for(was, line.style)
     expect known.paragraphs.all(other => total <= known.fewest_for(was, other.name))
-    expect line.style == was.style or total < known.fewest_for(was, was.style)
+    is_plainer = was.is_untagged
+      and line.letters.count(letter => letter.style != "") < known.styled_count(was, was.style)
+    expect line.style == was.style or total < known.fewest_for(was, was.style) or is_plainer
     for place, letter in line.letters {
       needed = known.overrides(line.style, letter.style, letter.values)
       applied = was.letters[place].style

@@ -3,7 +3,7 @@ import server/scenarios {
   CommandResult, check_all_or_nothing, check_concurrent, main_host, read_file, run_command,
   start_command, write_file,
 }
-import ./samples { house_text }
+import ./samples { bold_styles, house_text, small_styles }
 
 const flyer: [u8] = embed "../examples/flyer.txt"
 const cleaned_ad = "<para Body>a <char Strong>b</char>\n"
@@ -100,8 +100,9 @@ test "a byte order mark and line endings get through" with scenarios {
   })
 }
 
-fn expect_cleaned(ad: Str, wanted: Str, report_has: Str, options: Str = "") {
+fn expect_cleaned(ad: Str, wanted: Str, report_has: Str, options: Str = "", more_styles: Str = "") {
   with_tool(() => {
+    write_file("house", house_text() + more_styles)
     write_file("ad", ad)
     result = run_command("-s house ad {options}")
     expect result.exit_code == 0
@@ -463,4 +464,129 @@ test "whatever fails, each file of a campaign is whole, and they're saved in ord
     expect found[..saved] == wanted[..saved]
     expect exit_code == 3 or (exit_code == 0 and saved == files.size)
   })
+}
+
+test "an untagged line of small print gets a paragraph style, and a footnote mark doesn't"
+    with scenarios {
+  expect_cleaned(
+    """
+      Peaches<size 7>1</size>
+      <size 7>While supplies last.</size>
+      See you soon.
+
+      """,
+    """
+      <para Body>Peaches<char Fine>1</char>
+      <para Legal>While supplies last.
+      <para Body>See you soon.
+
+      """,
+    "Overrides: 2 before, 0 after.",
+    more_styles: small_styles,
+  )
+}
+
+test "a bold line with one plain word gets the bold paragraph style, and not the reverse"
+    with scenarios {
+  expect_cleaned(
+    """
+      <weight bold>Everything must go</weight> now
+      Come and get it <weight bold>now</weight>
+      <weight bold>Members save more.</weight>
+
+      """,
+    """
+      <para Callout>Everything must go<char Plain> now</char>
+      <para Body>Come and get it <char Strong>now</char>
+      <para Callout>Members save more.
+
+      """,
+    "Overrides: 3 before, 0 after.",
+    more_styles: bold_styles,
+  )
+}
+
+test "a space, an accented letter and << are one character each" with scenarios {
+  expect_cleaned(
+    """
+      <weight bold>Café</weight> now
+      <weight bold>A<<B</weight> ok
+      <weight bold>A B C</weight> now
+
+      """,
+    """
+      <para Body><char Strong>Café</char> now
+      <para Body><char Strong>A<<B</char> ok
+      <para Callout>A B C<char Plain> now</char>
+
+      """,
+    "Overrides: 3 before, 0 after.",
+    more_styles: bold_styles,
+  )
+}
+
+test "characters decide an untagged line's style, and not stretches" with scenarios {
+  expect_cleaned(
+    """
+      <font Futura><size 14><weight bold>A</weight> big summer sale<weight bold>!</weight></size></font>
+
+      """,
+    "<para Deck><char Strong>A</char> big summer sale<char Strong>!</char>\n",
+    "Overrides: 8 before, 0 after.",
+    more_styles: bold_styles,
+  )
+}
+
+test "an untagged blank line counts as one character" with scenarios {
+  expect_cleaned(
+    """
+      <size 7>Terms apply.
+
+      See store.</size>
+
+      <size 7>While supplies last.</size>*
+
+      """,
+    """
+      <para Legal>Terms apply.
+      <para Legal>
+      <para Legal>See store.
+
+      <para Body><char Fine>While supplies last.</char>*
+
+      """,
+    "Overrides: 4 before, 0 after.",
+    more_styles: small_styles,
+  )
+}
+
+test "an untagged line's style goes by its look after --snap" with scenarios {
+  expect_cleaned(
+    "<size 7.2>One per customer.</size>\n<size 6.9>No rain checks.</size>\n",
+    "<para Legal>One per customer.\n<para Body><size 6.9>No rain checks.</size>\n",
+    "Overrides: 2 before, 1 after.",
+    options: "--snap 7.2",
+    more_styles: small_styles,
+  )
+}
+
+test "an adopted paragraph style is used for untagged lines" with scenarios {
+  expect_cleaned(
+    """
+      <size 7>One</size>
+      <size 7>Two</size>
+      <size 7>Three</size>
+      A<size 7>1</size> B<size 7>2</size> C<size 7>3</size>
+
+      """,
+    """
+      <para Body 7pt>One
+      <para Body 7pt>Two
+      <para Body 7pt>Three
+      <para Body>A<char 7pt>1</char> B<char 7pt>2</char> C<char 7pt>3</char>
+
+      """,
+    "Overrides: 6 before, 0 after.\nAdopted: paragraph Body 7pt.\nAdopted: character 7pt.",
+    options: "--adopt new",
+  )
 }

@@ -20,7 +20,7 @@ pub data House {
 
 // A blank line has one letter, with no char.
 pub data Letter { char: Char?, values: Values, style: Text }
-pub data Line { style: Text, letters: List<Letter> = [] }
+pub data Line { style: Text, is_untagged: Bool = false, letters: List<Letter> = [] }
 
 type Section { kind: Text, name: Text, entries: List<(Text, Text)> = [] }
 
@@ -126,7 +126,7 @@ pub fn House.lines(self, text: Str) -> List<Line> {
   var result = List<Line>(), open = List<(Text, Text)>()
   sources = text.replace("\r\n", "\n").replace("\r", "\n").split('\n').list()
   for index, source in sources {
-    var line = Line { style: @paragraphs[0].name }, tag: Text? = none
+    var line = Line { style: @paragraphs[0].name, is_untagged: true }, tag: Text? = none
     var after_last_opening: List<(Text, Text)>? = none
     for char in source.chars {
       if tag is none and char == '<' {
@@ -140,6 +140,7 @@ pub fn House.lines(self, text: Str) -> List<Line> {
         if argument is some(value) {
           if name == "para" {
             line.style = value
+            line.is_untagged = false
           } else {
             open.push((name, value))
             after_last_opening = open
@@ -161,6 +162,11 @@ pub fn House.lines(self, text: Str) -> List<Line> {
   }
 
   result
+}
+
+// The lines of cleaned copy, where even a bare line has the style that was picked for it.
+pub fn House.cleaned_lines(self, text: Str) -> List<Line> {
+  @lines(text).map(line => Line { ..line, is_untagged: false })
 }
 
 fn House.letter(self, char: Char?, paragraph: Str, open: [(Text, Text)]) -> Letter {
@@ -192,6 +198,11 @@ pub fn House.fewest_for(self, line: Line, paragraph: Str) -> Int {
   stretches.sum(values => @fewest(paragraph, values))
 }
 
+// How many of the line's characters would be in character styles under this paragraph style.
+pub fn House.styled_count(self, line: Line, paragraph: Str) -> Int {
+  line.letters.count(each => @character_style(paragraph, each.values, each.style) != "")
+}
+
 // The line in the styles that it should end up with. `min_by` settles a full tie by the sheet's
 // order.
 pub fn House.restyled(self, line: Line) -> Line {
@@ -200,6 +211,7 @@ pub fn House.restyled(self, line: Line) -> Line {
   best = @paragraphs.min_by(
     style => (
       @fewest_for(line, style.name),
+      if line.is_untagged { @styled_count(line, style.name) } else { 0 },
       style.name != line.style,
       runs.count(((values, applied)) => @character_style(style.name, values, applied) != applied),
     )

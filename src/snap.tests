@@ -54,5 +54,7 @@ test "a size that was snapped away has no say in a tie between styles" {
     weight = regular
     """
   text = "<size 7>a<weight bold>b<size {each("7", "7.1")}>c</size></weight></size>"
-  expect snapped(text, [:sizes], styles).texts[0] == "<para Small>a<char Strong>bc</char>"
+  expect snapped("<para Body>{text}", [:sizes], styles).texts[0]
+    == "<para Small>a<char Strong>bc</char>"
+  expect snapped(text, [:sizes], styles).texts[0] == "<para Small Bold><char Plain>a</char>bc"
 }
