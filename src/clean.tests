@@ -35,6 +35,21 @@ test "with any sheet, the styles are the best, and each tie goes as NOTES.md say
     == known.lines(job.text).map(line => known.restyled(line))
 }
 
+test "with any sheet, an untagged line that's made to look like a style needs no other tags" (
+  seed: u64,
+) {
+  sheet_text = jobs.job(seed).sheet
+  styles = model.house(sheet_text).paragraphs
+  words = each("", "é <<")
+  for wanted in styles {
+    text = model.by_hand(words, wanted.values) + "\n"
+    first = styles.first_where(style => style.values == wanted.values) else panic("it's one itself")
+    is_bare = words == "" and first == styles[0]
+    expect cleaned(Job { sheet: sheet_text, text }).texts[0]
+      == if is_bare { "\n" } else { "<para {first.name}>{words}\n" }
+  }
+}
+
 test "with any sheet, the report counts the overrides before and after" (seed: u64) {
   job = jobs.job(seed)
   known = model.house(job.sheet)

@@ -2,7 +2,7 @@ import ./clutter { Step, cluttered }
 import ./copy_reader
 import ./copy_writer
 import ./model
-import ./samples { house, house_text }
+import ./samples { bold_styles, house, house_text, small_styles }
 
 // Names the best character style for the first run. Loud looks just like Strong.
 fn character_style_for(text: Str) -> Text {
@@ -63,6 +63,38 @@ test "a full tie between new styles goes to the earlier in the sheet" {
   expect restyled("<size 7>a</size>", twins) == "<para Zed>a"
   expect restyled("a<weight bold>b</weight>", "[character Loud]\nweight = bold")
     == "<para Body>a<char Strong>b</char>"
+}
+
+test "a tagged line keeps its paragraph style, though it's the sheet's first and all in Fine" {
+  expect restyled("<para Body><size 7>a\n<para Body>\nb</size>", small_styles)
+    == "<para Body><char Fine>a</char>\n<para Body><char Fine></char>\n<para Legal>b"
+}
+
+test "an untagged line takes fewer overrides over fewer characters in character styles" {
+  expect restyled("<size 7>Small print</size><size 12>!</size>", small_styles)
+    == "<para Legal>Small print<size 12>!</size>"
+  expect restyled("<size 7>Small print</size>!", small_styles)
+    == "<para Body><char Fine>Small print</char>!"
+}
+
+test "an untagged line keeps an applied character style, and its characters count" {
+  expect restyled("<char Fine>ab</char>", small_styles) == "<para Body><char Fine>ab</char>"
+  expect restyled("<char Fine>ab</char><size 7>c</size>", small_styles)
+    == "<para Legal><char Fine>ab</char>c"
+  expect restyled("<char Strong>ab</char><weight bold>c</weight>de", bold_styles)
+    == "<para Body><char Strong>abc</char>de"
+}
+
+test "an applied character style that would be dropped doesn't count" {
+  expect restyled("<char Price><color Ink>a</color></char>", bold_styles) == "<para Callout>a"
+}
+
+test "a character counts as one, however many bytes it has" {
+  wide = each("é", "€", "🍑")
+  expect restyled("<weight bold>{wide}</weight>a", bold_styles)
+    == "<para Body><char Strong>{wide}</char>a"
+  expect restyled("<weight bold>ab</weight>{wide}", bold_styles)
+    == "<para Callout>ab<char Plain>{wide}</char>"
 }
 
 test "a stretch counts once, however many character styles it was tagged with" {

@@ -107,6 +107,26 @@ pub fn House.value(self, attribute: Str, text: Str) -> Value {
   :rgb(pairs.map(pair => Int(pair.parse_digits(16) else panic("it's hexadecimal"))))
 }
 
+// The text inside manual tags for all these values.
+pub fn by_hand(take text: Text, values: Values) -> Text {
+  for at, name in attributes {
+    value = values[at] else continue
+    argument = match value {
+      :font(font) => copy font
+      :size(size) => decimal(size)
+      :weight(weight) => "{weight}"
+      :rgb(channels) => "#" + channels.map(channel => channel.hex(2)).join("")
+      :cmyk(inks) => "cmyk({inks.map(ink => decimal(ink)).join(", ")})"
+    }
+
+    text = "<{name} {argument}>{text}</{name}>"
+  }
+
+  text
+}
+
+fn decimal(units: Int) -> Text { "{units / 1_000_000}.{(units % 1_000_000).zero_pad(6)}" }
+
 fn millionths(text: Str) -> Int {
   (whole, fraction) = text.trim_chars(ascii_set(" %pt")).cut('.')
   (whole + (fraction else "").pad_end(6, '0')).to_int() else panic("it's a number")
