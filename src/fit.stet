@@ -82,7 +82,8 @@ fn best_paragraph_style(house: Sheet, paragraph: Paragraph) -> ParagraphStyleId 
     invariant best == paragraph.style or fewest < total_for(house, paragraph.style, paragraph)
 
     needed = total_cost(costs, id)
-    if needed > fewest { continue }
+    wins_any_tie = best == paragraph.style and fewest_styled == 0
+    if needed > fewest or (needed == fewest and wins_any_tie) { continue }
 
     styled = styled_characters(house, id, paragraph, costs)
     wins_tie = needed == fewest
