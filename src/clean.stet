@@ -49,6 +49,7 @@ pub fn clean(house_text: Str, sources: [Source], settings: Settings) -> Cleaned 
         if copy_reader.parse(house, source.text) returns before {
           copy_reader.parse(styles, result.texts[at]) returns after
             and is_cleaned(styles, settings.policy(house), before, after)
+            and suits_untagged_lines(styles, settings.policy(house).snap(before), after)
             and (if settings.snap.is_empty() { looks_the_same(before, after) })
         }
       }
@@ -97,6 +98,7 @@ pub fn clean(house_text: Str, sources: [Source], settings: Settings) -> Cleaned 
   // That's what it means to be cleaned.
   prove every at, original in originals {
     is_cleaned(draft.styles, policy, original, draft.copies[at])
+      and suits_untagged_lines(draft.styles, policy.snap(original), draft.copies[at])
   }
 
   places = places_in(sources, originals)
@@ -118,6 +120,15 @@ pub fn clean(house_text: Str, sources: [Source], settings: Settings) -> Cleaned 
 
   proof join_has_each(findings, "\n")
   texts = draft.copies.map(cleaned => copy_writer.write(draft.styles, cleaned))
+
+  // It's just as true of what the written text says.
+  prove every at, original in originals {
+    copy_reader.parse(draft.styles, texts[at]) returns written
+      and written.matches(draft.copies[at])
+      and is_cleaned(draft.styles, policy, original, written)
+      and suits_untagged_lines(draft.styles, policy.snap(original), written)
+  }
+
   Cleaned { texts, sheet: draft.sheet_text, report: findings.join("\n") }
 }
 
@@ -172,13 +183,19 @@ spec fn is_cleaned_paragraph(
   after: Paragraph,
 ) -> Bool {
   after.ending == before.ending
-    and fit_rules.has_best_style(house, before.style, after)
+    and fit_rules.has_best_style(house, fit_rules.applied_style(before), after)
     and document.each_letter(
       before.runs,
       after.runs,
       (was, now) => policy.is_snapped_look(was.look, now.look)
         and fit_rules.is_well_styled(house, after.style, was.style, now),
     )
+}
+
+spec fn suits_untagged_lines(house: Sheet, snapped: Document, after: Document) -> Bool {
+  after.paragraphs.size == snapped.paragraphs.size and every at, paragraph in after.paragraphs {
+    fit_rules.suits_if_untagged(house, snapped.paragraphs[at], paragraph.style)
+  }
 }
 
 spec fn looks_the_same(before: Document, after: Document) -> Bool {

@@ -70,6 +70,14 @@ spec fn painted(run: Run) -> [Letter] {
   run.text.bytes.map(byte => Letter { byte, look: run.look, style: run.style })
 }
 
+pub proof fn letters_are_from_runs(runs: [Run]) {
+  claim every letter in letters(runs) {
+    any run in runs { run.look == letter.look and run.style == letter.style }
+  }
+
+  if runs.size > 0 { letters_are_from_runs(runs[..runs.size - 1]) }
+}
+
 // The look of each stretch, which is all the neighboring characters that look the same.
 pub spec fn stretch_looks(runs: [Run]) -> [Look] { runs.map(run => run.look).deduped() }
 
@@ -80,6 +88,20 @@ proof fn one_more(runs: [Run], run: Run) {
     } else {
       stretch_looks(runs) + [run.look]
     }
+}
+
+// A run is in the last stretch so far, which is a new one unless the run before it looks the same.
+pub proof fn stretch_of(runs: [Run], at: Size) {
+  require at < runs.size
+
+  claim stretch_looks(runs[..at + 1]).size
+    == stretch_looks(runs[..at]).size
+      + if at > 0 and runs[at - 1].look == runs[at].look { 0 } else { 1 }
+  claim stretch_looks(runs).get(stretch_looks(runs[..at + 1]).size - 1) == runs[at].look
+
+  earlier = runs[..runs.size - 1]
+  one_more(earlier, runs[runs.size - 1])
+  if at < earlier.size { stretch_of(earlier, at) }
 }
 
 // The text is the same, and each letter before and after keeps the rule.

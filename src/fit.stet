@@ -53,7 +53,12 @@ fn restyle(house: Sheet, paragraph: Paragraph) -> Paragraph {
 }
 
 fn best_paragraph_style(house: Sheet, paragraph: Paragraph) -> ParagraphStyleId {
-  claim fit_rules.has_best_style(house, paragraph.style, Paragraph { ..paragraph, style: result })
+  claim fit_rules.has_best_style(house, fit_rules.applied_style(paragraph), Paragraph {
+    ..paragraph,
+    style: result,
+  })
+
+  claim fit_rules.suits_if_untagged(house, paragraph, result)
 
   // No choice needs fewer overrides.
   claim every other: ParagraphStyleId {
@@ -63,8 +68,10 @@ fn best_paragraph_style(house: Sheet, paragraph: Paragraph) -> ParagraphStyleId 
   }
 
   // The applied style only gives way to one that's strictly better.
-  claim result == paragraph.style
-    or total_for(house, result, paragraph) < total_for(house, paragraph.style, paragraph)
+  claim if paragraph.is_style_chosen {
+    result == paragraph.style
+      or total_for(house, result, paragraph) < total_for(house, paragraph.style, paragraph)
+  }
 
   costs = stretch_costs(house, paragraph)
 
@@ -75,11 +82,19 @@ fn best_paragraph_style(house: Sheet, paragraph: Paragraph) -> ParagraphStyleId 
   var fewest_styled = styled_characters(house, paragraph.style, paragraph, costs)
   for id: ParagraphStyleId, _ in house.paragraph_styles {
     invariant fewest == total_for(house, best, paragraph)
+    invariant fewest_styled == styled_for(house, best, paragraph)
     invariant every other: ParagraphStyleId {
-      if Int(other) < Int(id) { fewest <= total_for(house, other, paragraph) }
+      if Int(other) < Int(id) {
+        fewest < total_for(house, other, paragraph)
+          or (fewest == total_for(house, other, paragraph)
+            and fewest_styled <= styled_for(house, other, paragraph))
+      }
     }
 
-    invariant best == paragraph.style or fewest < total_for(house, paragraph.style, paragraph)
+    invariant best == paragraph.style
+      or fewest < total_for(house, paragraph.style, paragraph)
+      or (fewest == total_for(house, paragraph.style, paragraph)
+        and fewest_styled < styled_for(house, paragraph.style, paragraph))
 
     needed = total_cost(costs, id)
     wins_any_tie = best == paragraph.style and fewest_styled == 0
@@ -104,10 +119,17 @@ spec fn total_for(house: Sheet, style: ParagraphStyleId, paragraph: Paragraph) -
   fit_rules.total(house, style, document.stretch_looks(paragraph.runs))
 }
 
+spec fn styled_for(house: Sheet, style: ParagraphStyleId, paragraph: Paragraph) -> Int {
+  claim result >= 0
+
+  if paragraph.is_style_chosen { 0 } else { fit_rules.left_styled(house, style, paragraph.runs) }
+}
+
 // How many overrides a look needs under each paragraph style, if it has its best character style.
 type Costs = List<Int>
 
 fn stretch_costs(house: Sheet, paragraph: Paragraph) -> List<Costs> {
+  claim every costs in result { costs.size == house.paragraph_styles.size }
   claim every id: ParagraphStyleId {
     if Int(id) < house.paragraph_styles.size {
       result.map(costs => costs[Int(id)])
@@ -159,12 +181,25 @@ fn styled_characters(
   paragraph: Paragraph,
   costs: [Costs],
 ) -> Int {
+  proved require every stretch in costs { Int(style) < stretch.size }
+  proved require costs.map(stretch => stretch[Int(style)])
+    == document.stretch_looks(paragraph.runs).map(wanted => fit_rules.fewest(house, style, wanted))
+
+  claim result == styled_for(house, style, paragraph)
+
   if paragraph.is_style_chosen { return 0 }
 
   var styled = 0, stretch = 0
   for at, run in paragraph.runs {
+    invariant styled == fit_rules.left_styled(house, style, paragraph.runs[..at])
+    invariant stretch == max(0, document.stretch_looks(paragraph.runs[..at]).size - 1)
+
+    proof document.stretch_of(paragraph.runs, at)
     if at > 0 and paragraph.runs[at - 1].look != run.look { stretch += 1 }
     fewest = costs[stretch][Int(style)]
+    prove document.stretch_looks(paragraph.runs).get(stretch) == run.look
+    prove fewest == fit_rules.fewest(house, style, run.look)
+    proof fit_rules.one_more_run(house, style, paragraph.runs, at)
     keeps_one = run.style is not none and cost(house, style, run.style, run.look) == fewest
     if keeps_one or cost(house, style, none, run.look) > fewest {
       styled += if run.text.is_empty() { 1 } else { run.text.char_count() }
@@ -223,9 +258,12 @@ fn best_character_style(
   claim result == applied
     or cost(house, paragraph, result, wanted) < cost(house, paragraph, applied, wanted)
 
+  claim (result is not none) == fit_rules.is_left_styled(house, paragraph, applied, wanted)
+
   var best: CharacterStyleId? = none, fewest = cost(house, paragraph, none, wanted)
   for id: CharacterStyleId, _ in house.character_styles {
     invariant fewest == cost(house, paragraph, best, wanted)
+    invariant best is none or fewest < cost(house, paragraph, none, wanted)
     invariant fewest == fit_rules.fewest_among(
       house.character_styles[..Int(id)],
       house.paragraph_styles[paragraph].look,

@@ -1,6 +1,6 @@
 // What it means for styles to fit best. Only claims use this, and it calls none of the code that
 // picks the styles.
-import ./document { Letter, Paragraph }
+import ./document { Letter, Paragraph, Run }
 import ./look { Look }
 import ./sheet { CharacterStyle, CharacterStyleId, ParagraphStyleId, Sheet }
 
@@ -60,18 +60,84 @@ pub spec fn total(house: Sheet, paragraph: ParagraphStyleId, stretches: [Look]) 
   stretches.sum(wanted => fewest(house, paragraph, wanted))
 }
 
+// A line with no <para> tag has no applied style.
+pub spec fn applied_style(paragraph: Paragraph) -> ParagraphStyleId? {
+  if paragraph.is_style_chosen { paragraph.style } else { none }
+}
+
 // No paragraph style would need fewer overrides, and the applied one only gives way to one that's
 // strictly better.
-pub spec fn has_best_style(house: Sheet, applied: ParagraphStyleId, paragraph: Paragraph) -> Bool {
+pub spec fn has_best_style(house: Sheet, applied: ParagraphStyleId?, paragraph: Paragraph) -> Bool {
   stretches = document.stretch_looks(paragraph.runs)
   chosen = total(house, paragraph.style, stretches)
-  (paragraph.style == applied or chosen < total(house, applied, stretches))
+  (if applied is some(id) {
+    paragraph.style == id or chosen < total(house, id, stretches)
+  })
     and every other: ParagraphStyleId {
       if Int(other) < house.paragraph_styles.size { chosen <= total(house, other, stretches) }
     }
 }
 
-// The same goes for a letter's character style, under the paragraph style that was chosen.
+// Text is left in a character style if it needs one to fit best, or if its applied one fits best.
+pub spec fn is_left_styled(
+  house: Sheet,
+  paragraph: ParagraphStyleId,
+  applied: CharacterStyleId?,
+  wanted: Look,
+) -> Bool {
+  least = fewest(house, paragraph, wanted)
+  least < needed(house, paragraph, none, wanted)
+    or (applied is not none and needed(house, paragraph, applied, wanted) == least)
+}
+
+// How many characters this paragraph style leaves in character styles. A blank line is one.
+pub spec fn left_styled(house: Sheet, paragraph: ParagraphStyleId, runs: [Run]) -> Int {
+  runs.sum(run => if is_left_styled(house, paragraph, run.style, run.look) {
+    max(1, run.text.char_count())
+  } else {
+    0
+  })
+}
+
+pub proof fn one_more_run(house: Sheet, paragraph: ParagraphStyleId, runs: [Run], at: Size) {
+  require at < runs.size
+
+  claim left_styled(house, paragraph, runs[..at + 1])
+    == left_styled(house, paragraph, runs[..at])
+      + if is_left_styled(house, paragraph, runs[at].style, runs[at].look) {
+        max(1, runs[at].text.char_count())
+      } else {
+        0
+      }
+}
+
+// For a line with no <para> tag, fewer overrides come first, and then fewer styled characters.
+pub spec fn serves_better(
+  house: Sheet,
+  style: ParagraphStyleId,
+  other: ParagraphStyleId,
+  runs: [Run],
+) -> Bool {
+  stretches = document.stretch_looks(runs)
+  total(house, style, stretches) < total(house, other, stretches)
+    or (total(house, style, stretches) == total(house, other, stretches)
+      and left_styled(house, style, runs) < left_styled(house, other, runs))
+}
+
+// If the line has no <para> tag, no style would serve it better than this one. It only leaves the
+// sheet's first for one that does.
+pub spec fn suits_if_untagged(house: Sheet, before: Paragraph, style: ParagraphStyleId) -> Bool {
+  if before.is_style_chosen { return true }
+  (style == before.style or serves_better(house, style, before.style, before.runs))
+    and every other: ParagraphStyleId {
+      if Int(other) < house.paragraph_styles.size {
+        not serves_better(house, other, style, before.runs)
+      }
+    }
+}
+
+// A letter's character style fits best under the paragraph style that was chosen, and the applied
+// one only gives way to one that's strictly better.
 pub spec fn is_well_styled(
   house: Sheet,
   paragraph: ParagraphStyleId,
@@ -81,12 +147,14 @@ pub spec fn is_well_styled(
   chosen = needed(house, paragraph, letter.style, letter.look)
   chosen == fewest(house, paragraph, letter.look)
     and (letter.style == applied or chosen < needed(house, paragraph, applied, letter.look))
+    and (letter.style is not none) == is_left_styled(house, paragraph, applied, letter.look)
 }
 
 // Every character stays where it was, looks as it did, and is in the best styles.
 pub spec fn is_restyled(house: Sheet, before: Paragraph, after: Paragraph) -> Bool {
   after.ending == before.ending
-    and has_best_style(house, before.style, after)
+    and has_best_style(house, applied_style(before), after)
+    and suits_if_untagged(house, before, after.style)
     and document.each_letter(
       before.runs,
       after.runs,
@@ -94,11 +162,15 @@ pub spec fn is_restyled(house: Sheet, before: Paragraph, after: Paragraph) -> Bo
     )
 }
 
-// No other style would need fewer overrides, for the paragraph or for any of its runs.
+// The styles have been chosen, and no other would need fewer overrides, for the paragraph or for
+// any of its runs.
 pub spec fn fits_best(house: Sheet, paragraph: Paragraph) -> Bool {
-  has_best_style(house, paragraph.style, paragraph) and every run in paragraph.runs {
-    needed(house, paragraph.style, run.style, run.look) == fewest(house, paragraph.style, run.look)
-  }
+  paragraph.is_style_chosen
+    and has_best_style(house, paragraph.style, paragraph)
+    and every run in paragraph.runs {
+      needed(house, paragraph.style, run.style, run.look)
+        == fewest(house, paragraph.style, run.look)
+    }
 }
 
 // There's nothing left to restyle or to join.
@@ -110,7 +182,7 @@ pub spec fn is_settled(house: Sheet, paragraph: Paragraph) -> Bool {
 // stretch.
 pub proof fn no_choice_is_better(
   house: Sheet,
-  applied: ParagraphStyleId,
+  applied: ParagraphStyleId?,
   paragraph: Paragraph,
   other: ParagraphStyleId,
   choices: [(Look, CharacterStyleId?)],
@@ -132,7 +204,7 @@ pub proof fn no_choice_is_better(
 pub proof fn more_styles_are_no_worse(
   house: Sheet,
   grown: Sheet,
-  applied: ParagraphStyleId,
+  applied: ParagraphStyleId?,
   paragraph: Paragraph,
   other: ParagraphStyleId,
 ) {
@@ -170,5 +242,40 @@ proof fn prefix_is_no_better(styles: [CharacterStyle], size: Size, below: Look, 
 
   if size < styles.size {
     prefix_is_no_better(styles[..styles.size - 1], size, below, wanted)
+  }
+}
+
+// A line with no <para> tag that's formatted wholly by hand, and looks throughout just like one of
+// the paragraph styles, comes out in such a style with no character style and no override.
+pub proof fn an_imitation_needs_no_tags(
+  house: Sheet,
+  before: Paragraph,
+  after: Paragraph,
+  alike: ParagraphStyleId,
+) {
+  require is_restyled(house, before, after), not before.is_style_chosen
+  require Int(alike) < house.paragraph_styles.size
+  require every run in before.runs {
+    run.style is none and run.look == house.paragraph_styles[alike].look
+  }
+
+  claim every letter in document.letters(after.runs) {
+    letter.style is none and house.paragraph_styles.get(Int(after.style))?.look == letter.look
+  }
+
+  wanted = house.paragraph_styles[alike].look
+  stretches = document.stretch_looks(before.runs)
+  prove every other in stretches { other == wanted }
+  prove fewest(house, alike, wanted) == 0 and not is_left_styled(house, alike, none, wanted)
+  prove total(house, alike, stretches) == 0
+  prove left_styled(house, alike, before.runs) == 0
+  prove not serves_better(house, alike, after.style, before.runs)
+  prove total(house, after.style, stretches) == 0
+  prove left_styled(house, after.style, before.runs) == 0
+  prove every run in before.runs { not is_left_styled(house, after.style, none, run.look) }
+  prove every run in before.runs { fewest(house, after.style, run.look) == 0 }
+  document.letters_are_from_runs(before.runs)
+  prove every letter in document.letters(before.runs) {
+    letter.style is none and letter.look == wanted and needed(house, after.style, none, wanted) == 0
   }
 }
