@@ -127,6 +127,7 @@ pub fn clean(house_text: Str, sources: [Source], settings: Settings) -> Cleaned 
       and written.matches(draft.copies[at])
       and is_cleaned(draft.styles, policy, original, written)
       and suits_untagged_lines(draft.styles, policy.snap(original), written)
+      and (if settings.snap.is_empty() { looks_the_same(original, written) })
   }
 
   Cleaned { texts, sheet: draft.sheet_text, report: findings.join("\n") }

@@ -100,7 +100,6 @@ pub proof fn stretch_of(runs: [Run], at: Size) {
   claim stretch_looks(runs).get(stretch_looks(runs[..at + 1]).size - 1) == runs[at].look
 
   earlier = runs[..runs.size - 1]
-  one_more(earlier, runs[runs.size - 1])
   if at < earlier.size { stretch_of(earlier, at) }
 }
 

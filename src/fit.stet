@@ -197,9 +197,6 @@ fn styled_characters(
     proof document.stretch_of(paragraph.runs, at)
     if at > 0 and paragraph.runs[at - 1].look != run.look { stretch += 1 }
     fewest = costs[stretch][Int(style)]
-    prove document.stretch_looks(paragraph.runs).get(stretch) == run.look
-    prove fewest == fit_rules.fewest(house, style, run.look)
-    proof fit_rules.one_more_run(house, style, paragraph.runs, at)
     keeps_one = run.style is not none and cost(house, style, run.style, run.look) == fewest
     if keeps_one or cost(house, style, none, run.look) > fewest {
       styled += if run.text.is_empty() { 1 } else { run.text.char_count() }
@@ -263,7 +260,6 @@ fn best_character_style(
   var best: CharacterStyleId? = none, fewest = cost(house, paragraph, none, wanted)
   for id: CharacterStyleId, _ in house.character_styles {
     invariant fewest == cost(house, paragraph, best, wanted)
-    invariant best is none or fewest < cost(house, paragraph, none, wanted)
     invariant fewest == fit_rules.fewest_among(
       house.character_styles[..Int(id)],
       house.paragraph_styles[paragraph].look,

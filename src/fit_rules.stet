@@ -99,18 +99,6 @@ pub spec fn left_styled(house: Sheet, paragraph: ParagraphStyleId, runs: [Run]) 
   })
 }
 
-pub proof fn one_more_run(house: Sheet, paragraph: ParagraphStyleId, runs: [Run], at: Size) {
-  require at < runs.size
-
-  claim left_styled(house, paragraph, runs[..at + 1])
-    == left_styled(house, paragraph, runs[..at])
-      + if is_left_styled(house, paragraph, runs[at].style, runs[at].look) {
-        max(1, runs[at].text.char_count())
-      } else {
-        0
-      }
-}
-
 // For a line with no <para> tag, fewer overrides come first, and then fewer styled characters.
 pub spec fn serves_better(
   house: Sheet,
@@ -269,9 +257,9 @@ pub proof fn an_imitation_needs_no_tags(
   prove fewest(house, alike, wanted) == 0 and not is_left_styled(house, alike, none, wanted)
   prove total(house, alike, stretches) == 0
   prove left_styled(house, alike, before.runs) == 0
+
+  // That style can't be bettered, so the one that was chosen has to do just as well.
   prove not serves_better(house, alike, after.style, before.runs)
-  prove total(house, after.style, stretches) == 0
-  prove left_styled(house, after.style, before.runs) == 0
   prove every run in before.runs { not is_left_styled(house, after.style, none, run.look) }
   prove every run in before.runs { fewest(house, after.style, run.look) == 0 }
   document.letters_are_from_runs(before.runs)
