@@ -22,7 +22,7 @@ The cleaned copy goes to standard output:
     <para Body><size 7>Prices may vary by store.</size>
 
 The report goes to standard error. Its suggestions can be pasted at the end of the sheet as they
-are. Don't put one first, since untagged lines have the sheet's first paragraph style.
+are. Don't put one first, since untagged lines are read in the sheet's first paragraph style.
 
     Overrides: 17 before, 6 after.
     Not changed: size 13.9 is near 14 (line 2).
@@ -101,7 +101,7 @@ Each line is a paragraph.
 
 | Tag | Meaning |
 |-|-|
-| `<para Headline>` | The line's paragraph style, before its text. Without it, a line has the sheet's first. |
+| `<para Headline>` | The line's paragraph style, before its text. Without it, a line is read in the sheet's first. |
 | `<char Price>…</char>` | A character style. Inside another, it replaces that one. |
 | `<font Gill Sans>…</font>` | A font. |
 | `<size 10.5>…</size>` | A size in points. |
@@ -121,6 +121,30 @@ character would be, without the character, but is left bare if it needs no tags 
 first paragraph style. Tags around nothing are dropped on a line that has text, and after the copy's
 last line ending.
 
+### Lines with no `<para>` tag
+
+Nobody chose such a line's paragraph style, so the sheet's first only decides how it looks, and what
+the report counts as "before". Fewest overrides still comes first. Of the paragraph styles that need
+the fewest, the line gets the one that leaves the fewest of its characters in character styles. With
+a bold paragraph style Callout and a regular character style Plain, these lines
+
+    <weight bold>Everything must go</weight> now
+    Come and get it <weight bold>now</weight>
+
+come out as
+
+    <para Callout>Everything must go<char Plain> now</char>
+    <para Body>Come and get it <char Strong>now</char>
+
+A space, `é` and `<<` are one character each, and so is a blank line. Looks are taken after `--snap`,
+and with `--adopt` the adopted styles take part like any other. A character style that you applied
+is kept wherever it fits as well as any, and its characters count.
+
+If several paragraph styles are still level, the sheet's first wins if it's among them. Otherwise
+it's the one that changes the fewest character styles, and then the earliest in the sheet.
+
+A line that has a `<para>` tag keeps that style unless another needs fewer overrides.
+
 ## The style sheet
 
 [examples/house.styles](examples/house.styles) shows the whole format: a `[colors]` section, and a
@@ -138,7 +162,11 @@ new sheet's, as it reads back, and the house values are still your own sheet's.
 - Every blank line has a look, and the other rules in this list cover it as they do a character.
 - No other choice of paragraph and character styles would need fewer overrides, counting one for
   each attribute of each stretch that its styles get wrong. An applied style only gives way to one
-  that needs strictly fewer.
+  that needs strictly fewer. A line with no `<para>` tag has no applied paragraph style.
+- For such a line, no paragraph style that needs as few overrides would leave fewer characters in
+  character styles. It only leaves the sheet's first for one that's better in one of those two ways.
+- So if it has no character style, and looks throughout just like one of the paragraph styles, it
+  gets such a style, with no character style and no override.
 - With `--snap`, a size or a color changes exactly when it was asked for, isn't a house one, and has
   a single nearest house value within the tolerance. It then becomes that value. Fonts and weights
   never change.
@@ -183,9 +211,9 @@ use the same readers as the input, so they can't notice a tag or a sheet that's 
 
 **Only tested:**
 - Reading the copy and the sheet, including what each spelling of a size, a weight or a color means,
-  and which tags apply to a character or a blank line.
+  which tags apply to a character or a blank line, and whether a line has a `<para>` tag.
 - That the writer leaves out needless tags, and that the read-back check never has to stop it.
-- Ties between styles that weren't applied, and the report's counts of overrides.
+- Any other tie between styles that weren't applied, and the report's counts of overrides.
 - Which styles are suggested or adopted, and the rest of the report.
 
 The tests make up style sheets and cluttered copy, and compare the looks, styles, counts, near

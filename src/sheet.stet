@@ -14,7 +14,7 @@ pub data Sheet {
   character_styles: List<CharacterStyle>,
 } where paragraph_styles.size > 0
 
-// The style of a paragraph that doesn't name one.
+// The style that a paragraph is read in if it doesn't name one.
 pub fn Sheet.default_style(self) -> ParagraphStyleId { ParagraphStyleId.at(@paragraph_styles, 0) }
 
 // Whether this has the other sheet's colors and styles just as they were, ahead of any of its own.
