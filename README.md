@@ -138,7 +138,8 @@ come out as
 
 A space, `é` and `<<` are one character each, and so is a blank line. Looks are taken after `--snap`,
 and with `--adopt` the adopted styles take part like any other. A character style that you applied
-is kept wherever it fits as well as any, and its characters count.
+is kept if it fits as well as any under the paragraph style that the line gets, and its characters
+count. So a line can lose one by moving to a paragraph style that needs just as many overrides.
 
 If several paragraph styles are still level, the sheet's first wins if it's among them. Otherwise
 it's the one that changes the fewest character styles, and then the earliest in the sheet.
@@ -156,58 +157,59 @@ The house sizes and colors are the named colors, and every size and color that a
 
 ## How sure it is
 
-**Proved,** for any sheet and any copies, once they've been read. With `--adopt`, the styles are the
-new sheet's, as it reads back, and the house values are still your own sheet's.
+**Proved about cleaning,** for any sheet and any copies. The proofs start from what was read, so
+they can't notice a tag or a sheet that's misread. With `--adopt`, "styles" means those of the new
+sheet, and "house values" still means those of your own.
 - Every character, line ending and byte order mark stays. With no `--snap`, so does every look.
-- Every blank line has a look, and the other rules in this list cover it as they do a character.
-- No other choice of paragraph and character styles would need fewer overrides, counting one for
-  each attribute of each stretch that its styles get wrong. An applied style only gives way to one
-  that needs strictly fewer. A line with no `<para>` tag has no applied paragraph style.
-- For such a line, no paragraph style that needs as few overrides would leave fewer characters in
-  character styles. It only leaves the sheet's first for one that's better in one of those two ways.
-- So if it has no character style, and looks throughout just like one of the paragraph styles, it
-  gets such a style, with no character style and no override.
+- Every blank line has a look, and these rules treat it as one character.
+- No other choice of paragraph and character styles would need fewer overrides.
+- A line that has a `<para>` tag keeps that style unless another needs fewer overrides.
+- A character style that you applied is kept unless another, or none, needs fewer overrides under
+  the paragraph style that the line ends up with.
+- Of the paragraph styles that need the fewest overrides, a line with no `<para>` tag gets one that
+  leaves the fewest characters in character styles. The sheet's first wins if it's among those.
+- If such a line has no character style, and looks throughout just like one of the paragraph styles,
+  it gets such a style, and needs no character style and no override.
 - With `--snap`, a size or a color changes exactly when it was asked for, isn't a house one, and has
   a single nearest house value within the tolerance. It then becomes that value. Fonts and weights
   never change.
-- The report has a line for every near match, to a named color or to any style's size or color, and
-  it says truly whether that value was changed. The near matches, their nearest house values and
-  their lines are found exactly. Spelling them out in the report, with each copy's name and line
-  numbers, is only tested.
-- A suggestion is listed with at least as many uses as `--suggest-at` asks for. That those uses are
-  real, that the style saves overrides, and that anything is suggested at all, are only tested.
-- The new sheet starts with yours, byte for byte. No choice of your own styles would need fewer
-  overrides than its styles leave, so adopting never leaves more.
-- Restyling what's been restyled changes nothing. That a saved copy then comes back byte for byte
+- Every near match is found, with its nearest house values. Each has a line in the report, which
+  truly starts with "Changed" or "Not changed". The rest of that line is only tested.
+- No style is suggested with fewer uses than `--suggest-at` asks for. That those uses are real, that
+  the style saves overrides, and that anything is suggested at all, are only tested.
+- The new sheet starts with yours, byte for byte, and adopting never leaves more overrides.
+- Choosing the styles a second time changes none of them. That a saved copy comes back byte for byte
   from a second run is only tested.
+- Inheritance gives a style what it sets itself, and the rest from the style that it's based on.
+  That each result then goes to the right name in the sheet is only tested.
+- A character style beats the paragraph style in just the attributes that it sets.
+- A style's name, in a tag or after `based on`, only finds a style with exactly that name.
 
-These are proved too:
-- Working out inheritance gives a style what it sets itself, and the rest from the style that it's
-  based on. That each named style in the sheet ends up with that result is only tested.
-- A character style beats the paragraph style in just the attributes that it sets. Looking a style
-  up, for a tag or for `based on`, only finds one with exactly that name.
+**Proved about your files.** These cover which saves the command asks for, and when. What a saved
+file holds, its name and place in the `--out-dir` folder, and that a save is all or nothing, are
+only tested.
 - The command cleans the files that were named, with the options that were given. Reading the
   options is only tested.
-- It only writes the outputs, each with the text that's meant for it, and makes no folder but
-  `--out-dir`. It does none of that until every input has been read and cleaned.
-- It first finds that each output isn't an input or another output. That goes for standard output
-  too, though it may be an input if it's a terminal, a pipe or a device. For a file that exists, the
-  system decides. Working out where a path will lead once it's been made is only tested.
-- Once the command line is understood, it writes no report or message without first asking the
-  system whether standard error is any copy or the sheet, and none if it's told so. If the system
-  can't tell, it goes ahead. That the silent exit has code 2 is only tested.
-- It asks the same of each saved file, and doesn't save over the file that the report goes to. A
-  stream such as `/dev/stdout` is let off, and telling which paths are streams is only tested.
+- It saves only the outputs, and makes only the `--out-dir` folder and any missing above it. It does
+  neither until every input has been read and cleaned.
+- It first checks that no output is an input or another output. Standard output may be an input if
+  it's a terminal, a pipe or a device. Where a path leads if its file doesn't exist yet is only
+  tested.
+- Once the command line is understood, it writes no report or message if the system says that
+  standard error is a copy or the sheet. If the system can't tell, it goes ahead. That the silent
+  exit has code 2 is only tested.
+- In the same way, it doesn't save over the file that the report goes to. A stream such as
+  `/dev/stdout` may share that file, and telling which paths are streams is only tested.
 - The new sheet is saved before any copy, and nothing is saved after a save that failed.
-- If cleaning ends with exit code 0, every output and the whole report were written. If the copy
-  goes to standard output, exactly the cleaned copy was printed. What a saved file is called in the
-  folder, what it holds, and that a save is all or nothing, are only tested.
+- If cleaning ends with exit code 0, every save succeeded and the whole report was written. If the
+  copy goes to standard output, exactly the cleaned copy was printed. After `> both 2> both`, one
+  can still overwrite the other.
 
 **Checked on every run:** each cleaned copy is read back before it's written, and has to have the
 intended characters, blank lines, looks and styles. The new sheet is read back too, and has to have
-all your colors and styles just as they were. If not, the program stops and writes nothing. Those
-checks, and no proof of the writers, are what carry the rules above over to the written text. They
-use the same readers as the input, so they can't notice a tag or a sheet that's misread.
+all your colors and styles just as they were. If not, the program stops and writes nothing. Turning
+the result into text isn't proved, so the rules about cleaning hold for that text because of these
+checks. They read it in the same way as the input, so they can't notice a misreading either.
 
 **Only tested:**
 - Reading the copy and the sheet, including what each spelling of a size, a weight or a color means,
