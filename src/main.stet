@@ -64,9 +64,12 @@ claim never uses files except [files.read, deliver, io.make_folders]
 claim before deliver(_, _) { clean.clean returned _ }
 claim before io.make_folders(_, _) { clean.clean returned _ }
 
-// The output has been found not to be any file that was read.
+// The output has been found not to be any file that was read. Files can change during a run, so
+// only what was found after the cleaning counts.
 claim before deliver(out, _) {
-  every io.read_text(input, _) returned _ { is_safe_from(input, out) }
+  every io.read_text(input, _) returned _ {
+    after clean.clean(_, _, _) returned _ { is_safe_from(input, out) }
+  }
 }
 
 // Nothing goes to standard error until it's been found not to be an input, unless the command line
@@ -77,7 +80,9 @@ claim before io.report(_, _) { inputs_are_clear_of_messages() }
 claim before Stderr.write(_) { inputs_are_clear_of_messages() }
 
 // Nor is anything saved over the file that the report goes to.
-claim before deliver(out, _) { spares_report(out) }
+claim before deliver(out, _) {
+  after clean.clean(_, _, _) returned _ { spares_report(out) }
+}
 
 // Standard output is let off if it isn't a file at all, since copy may be typed at the terminal
 // that it's printed on.
@@ -314,7 +319,9 @@ fn run(options: Options) {
 
   // Nothing is saved until all the outputs have been found to be different files.
   claim before make(_, _) {
-    any list_outputs(_) returned outputs { locate(outputs) returned _ }
+    any list_outputs(_) returned outputs {
+      after clean.clean(_, _, _) returned _ { locate(outputs) returned _ }
+    }
   }
 
   // The new sheet goes first, and nothing follows a save that failed.
