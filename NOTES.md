@@ -18,7 +18,8 @@
 5. A suggested style is for an exception that really recurs, and adding it to the sheet really
    saves overrides.
 6. Once it has understood the command line, the program never writes a byte to any of my copies or
-   to my sheet. Bad input saves nothing, and I never get half an output file.
+   to my sheet, even if I save one anew during the run. Bad input saves nothing, and I never get
+   half an output file.
 7. If a cleaned copy, the new sheet or the report is lost, the command fails.
 8. Adopting never changes how anything looks, never alters one of my styles, and never leaves more
    overrides than the same run without it.
@@ -82,6 +83,10 @@ The rest are the program's own:
 - Two outputs can't share a pipe, a terminal or a device either.
 - On a disk that ignores case, two new files such as `Ad` and `ad` only show as one once the first
   is saved. The run then stops with exit 3, and keeps the first.
+- If an input is missing when the cleaning ends, as in the middle of a save, an output beside it
+  whose name differs only in case is taken for it, on any disk.
+- An input that's named through a link is guarded both where that led at the start, and where it
+  leads when the cleaning ends.
 - A link in the output folder is followed if it stays inside the folder.
 - The output folder counts as an output. It's made before the new sheet is saved, so the sheet can
   go in it.

@@ -69,6 +69,17 @@ redirection or a file that can't be read as UTF-8, and 3 if an output or the rep
 written. The report comes last, so the files may be saved without it. It's 141 if the copy is piped
 to a closed reader.
 
+### Files that change during a run
+
+The command checks that no output is an input twice: before it reads anything, and when the cleaning
+ends, just before its first save. Saving an input anew, at any moment, doesn't get a run past that
+refusal, and a link that has appeared by the second check is caught too. A valid run still succeeds
+if an input or an old output is replaced meanwhile. There are limits:
+- A link that appears or changes after the cleaning ends, while the files are being saved, may be
+  followed, even to one of your inputs.
+- The checks go by the paths that you gave. If you move an input away, to where an output will go,
+  it's replaced like any old output.
+
 ## Campaigns
 
     out/styleclean -s house ad1 ad2 spring/ad3 --out-dir clean --adopt new
@@ -192,9 +203,10 @@ only tested.
   options is only tested.
 - It saves only the outputs, and makes only the `--out-dir` folder and any missing above it. It does
   neither until every input has been read and cleaned.
-- It first checks that no output is an input or another output. Standard output may be an input if
-  it's a terminal, a pipe or a device. Where a path leads if its file doesn't exist yet is only
-  tested.
+- After the cleaning, and before any save, it checks that no output is an input or another output.
+  Standard output may be an input if it's a terminal, a pipe or a device. Working out where a path
+  leads, and so that saving an input anew can't fool the check, is only tested. So are the check at
+  the start, and the one for two new names that differ only in case.
 - Once the command line is understood, it writes no report or message if the system says that
   standard error is a copy or the sheet. If the system can't tell, it goes ahead. That the silent
   exit has code 2 is only tested.

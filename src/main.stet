@@ -6,7 +6,7 @@ import system
 import unix { Stderr }
 import ./clean { Cleaned, Source }
 import ./color { Percentage }
-import ./identity { Identity }
+import ./identity { Identity, Mark }
 import ./look { Points }
 import ./near { Tolerance }
 import ./sheet_reader
@@ -57,6 +57,9 @@ fn failure(problem: Problem, message: Str) -> Failure { Failure { problem, messa
 type Output { content: Content, path: Path?, label: Text }
 type Content = folder | sheet | cleaned_copy(Size)
 
+// The outputs, each listed under the marks that its path had.
+type Targets { makes_folders: Bool, by_mark: Map<Mark, List<Output>> = Map() }
+
 // The only files that are ever written are the outputs, which save_or_print writes all or nothing.
 claim never uses files except [files.read, deliver, io.make_folders]
 
@@ -96,12 +99,14 @@ spec fn spares_report(out: Path?) -> Bool {
   if out is some(file) { is_clear_of_messages(file) or is_stream(file) returned true }
 }
 
+// They shared no mark, or a closer look told them apart.
 spec fn are_apart(first: Path, second: Path) -> Bool {
-  any identity.identify(path, _) returned one {
-    path == first and any identity.identify(other_path, _) returned other {
-      other_path == second and one != other
+  identity.compare(first, second, _) returned :apart
+    or any identity.identify(path, _) returned one {
+      path == first and any identity.identify(other_path, _) returned other {
+        other_path == second and one.place != other.place and one.file != other.file
+      }
     }
-  }
 }
 
 spec fn inputs_are_clear_of_messages() -> Bool {
@@ -210,66 +215,160 @@ spec fn place_for(options: Options, file: cli.File) -> Path? {
 }
 
 // Finds which file each output would be. No two may be the same.
-fn locate(outputs: [Output]) -> Map<Identity, Output> {
+fn locate(outputs: [Output]) -> Targets {
   claim if succeeds {
     every output in outputs { is_located(output, result) }
   }
 
   claim if succeeds {
     every at, output in outputs {
-      every other in outputs[..at] { are_apart(destination(other.path), destination(output.path)) }
+      every other in outputs[..at] { are_distinct(other, output) }
     }
   }
 
-  makes_folders = outputs.any(output => output.content is :folder)
-  var targets = Map<Identity, Output>()
+  var targets = Targets { makes_folders: outputs.any(output => output.content is :folder) }
   for at, output in outputs {
     invariant every done in outputs[..at] { is_located(done, targets) }
 
-    target = identity.identify(destination(output.path), makes_folders) catch e {
-      fail unwritable(output, e)
+    invariant every index, done in outputs[..at] {
+      every other in outputs[..index] { are_distinct(other, done) }
     }
 
-    if targets.get(target) is some(other) {
-      fail failure(:bad_argument, "{other.label} and {output.label} would be one file")
-    }
-
-    targets[target] = output
+    targets.add(output) catch io.Error(e) { fail unwritable(output, e) }
   }
 
   targets
 }
 
-spec fn is_located(output: Output, targets: Map<Identity, Output>) -> Bool {
-  any identity.identify(path, _) returned target {
+// Two new names that differ only in case are left to is_saved_already.
+spec fn are_distinct(one: Output, other: Output) -> Bool {
+  are_apart(destination(one.path), destination(other.path))
+    or identity.compare(destination(one.path), destination(other.path), _) returned :depends_on_case
+}
+
+spec fn is_located(output: Output, targets: Targets) -> Bool {
+  any identity.identify(path, _) returned found {
     path == destination(output.path)
-      and targets.get(target) is some(found)
-      and found.path == output.path
+      and targets.marked(found.place).has(output)
+      and targets.marked(found.file).has(output)
   }
 }
 
-fn refuse_to_overwrite(input: Path, targets: Map<Identity, Output>) {
-  // The input has just been read, so it isn't to blame for a failure here.
-  culprit = overwriter(input, targets) catch e {
-    fail failure(:output_lost, "can't tell if an output is an input: {e.unquoted()}")
+fn Targets.add(edit self, output: Output) {
+  claim if succeeds {
+    any identity.identify(path, _) returned found {
+      path == destination(output.path)
+        and (every other in (old self).marked(found.place) { are_distinct(other, output) })
+        and (every other in (old self).marked(found.file) { are_distinct(other, output) })
+        and @marked(found.place).has(output)
+        and @marked(found.file).has(output)
+    }
   }
 
+  claim every mark: Mark {
+    every other in (old self).marked(mark) { @marked(mark).has(other) }
+  }
+
+  path = destination(output.path)
+  found = identity.identify(path, @makes_folders)
+  suspects = @suspects(found)
+  for at, other in suspects {
+    invariant every done in suspects[..at] { are_distinct(done, output) }
+
+    if identity.compare(destination(other.path), path, @makes_folders) == :same {
+      fail failure(:bad_argument, "{other.label} and {output.label} would be one file")
+    }
+  }
+
+  @by_mark.get_or_insert(found.place, []).push(output)
+  @by_mark.get_or_insert(found.file, []).push(output)
+}
+
+fn Targets.marked(self, mark: Mark) -> List<Output> { @by_mark.get(mark) else [] }
+
+fn Targets.suspects(self, found: Identity) -> List<Output> {
+  claim every output in @marked(found.place) { result.has(output) }
+  claim every output in @marked(found.file) { result.has(output) }
+
+  @marked(found.place) + @marked(found.file)
+}
+
+fn Targets.overwriter(self, input: Path) -> Output? {
+  claim if succeeds and result is none { is_cleared(input, self) }
+
+  suspects = @suspects(identity.identify(input, @makes_folders))
+  for at, output in suspects {
+    invariant every done in suspects[..at] { is_safe_from(input, done.path) }
+
+    if output.path is none and io.stat(destination(none))?.kind != :file { continue }
+    if identity.compare(input, destination(output.path), @makes_folders) != :apart { return output }
+  }
+
+  none
+}
+
+spec fn is_cleared(input: Path, targets: Targets) -> Bool {
+  any identity.identify(path, _) returned found {
+    path == input
+      and (every output in targets.marked(found.place) { is_safe_from(input, output.path) })
+      and (every output in targets.marked(found.file) { is_safe_from(input, output.path) })
+  }
+}
+
+fn refuse_to_overwrite(culprit: Output?) {
   if culprit is some(output) {
     fail failure(:bad_argument, "{output.label} would overwrite an input")
   }
 }
 
-fn overwriter(input: Path, targets: Map<Identity, Output>) -> Output? {
-  output = try targets.get(identity.identify(input, false))
-  if output.path is not none or io.stat(destination(none))?.kind == :file { output } else { none }
+// Refuses the run if an output would now be another output, an input or the report's file.
+fn check_again(inputs: [Path], outputs: [Output]) -> Targets {
+  claim if succeeds {
+    locate(outputs) returned _ and every output in outputs {
+      spares_report(output.path) and every input in inputs { is_safe_from(input, output.path) }
+    }
+  }
+
+  targets = locate(outputs)
+  for at, input in inputs {
+    invariant every done in inputs[..at] {
+      every output in outputs { is_safe_from(done, output.path) }
+    }
+
+    // The input has been read, so it isn't to blame for a failure here.
+    culprit = targets.overwriter(input) catch e {
+      fail failure(:output_lost, "can't tell if an output is an input: {e.unquoted()}")
+    }
+
+    refuse_to_overwrite(culprit)
+  }
+
+  protect_report(outputs)
+  targets
+}
+
+fn protect_report(outputs: [Output]) {
+  claim if succeeds {
+    every output in outputs { spares_report(output.path) }
+  }
+
+  for at, output in outputs {
+    invariant every done in outputs[..at] { spares_report(done.path) }
+
+    if output.path is some(file) and gets_messages(file) and not is_stream(file) {
+      fail failure(:bad_argument, "{output.label} would overwrite the report")
+    }
+  }
 }
 
 // A disk that ignores case can take two new names for one file, which only shows once it's there.
-fn is_saved_already(output: Output, earlier: [Output], targets: Map<Identity, Output>) -> Bool {
+fn is_saved_already(output: Output, earlier: [Output], targets: Targets) -> Bool {
   path = destination(output.path)
-  found = identity.identify(path, false)
-  has_appeared = found.missing.is_empty() and not targets.has(found)
-  has_appeared and earlier.any(other => io.is_same_file(path, destination(other.path)))
+  file = identity.identify(path, false).file
+  has_appeared =
+    file.names.is_empty() and targets.marked(file).all(other => other.content != output.content)
+  has_appeared
+    and earlier.any(other => identity.have_one_file(path, destination(other.path)) == true)
 }
 
 fn unwritable(output: Output, error: io.Error) -> Failure {
@@ -351,27 +450,34 @@ fn run(options: Options) {
   claim if fails io.Error(_) { io.read_text failed _ }
 
   outputs = list_outputs(options)
+  inputs = [options.styles.path()] + options.files.map(file => file.path())
+
+  // Reading may be slow, and a save may replace a link, so every path is looked at first. But an
+  // input that can't be read is complained of for that, and so is one that can't be examined.
+  originals = inputs.filter_map(input => some(identity.without_links(input)) catch _ { none })
+  at_start = locate(outputs) catch e {
+    _ = io.read_text(options.styles.path())
+    fail e
+  }
+
+  culprits = inputs.map(input => at_start.overwriter(input) catch _ { none })
   sheet_text = io.read_text(options.styles.path())
-  targets = locate(outputs)
-  refuse_to_overwrite(options.styles.path(), targets)
+  refuse_to_overwrite(culprits[0])
 
   var sources = List<Source>()
-  for file in options.files {
-    invariant every io.read_text(input, _) returned _ {
-      every output in outputs { is_safe_from(input, output.path) }
+  for at, file in options.files {
+    invariant sources.size == at and every index, source in sources {
+      source.name == options.files[index].text()
+        and io.read_text(options.files[index].path(), _) returned source.text
     }
+
+    invariant every io.read_text(input, _) returned _ { inputs.has(input) }
 
     sources.push(Source { name: file.text(), text: io.read_text(file.path()) })
-    refuse_to_overwrite(file.path(), targets)
+    refuse_to_overwrite(culprits[at + 1])
   }
 
-  for at, output in outputs {
-    invariant every done in outputs[..at] { spares_report(done.path) }
-
-    if output.path is some(file) and gets_messages(file) and not is_stream(file) {
-      fail failure(:bad_argument, "{output.label} would overwrite the report")
-    }
-  }
+  protect_report(outputs)
 
   tolerance = Tolerance { size: options.size_within, color: options.color_within }
   settings = clean.Settings {
@@ -387,6 +493,9 @@ fn run(options: Options) {
       clean.BadCopy { name, mistake } => "{name}:{mistake.line}:{mistake.column}: {mistake.message}"
     })
   }
+
+  // A link may have appeared by now.
+  targets = check_again(inputs + originals, outputs)
 
   for at, output in outputs {
     invariant deliver.calls.size <= max(0, at - (if options.out_dir is none { 0 } else { 1 }))

@@ -90,6 +90,7 @@ expect_text err 'no such file or folder'
 # A link that leads nowhere is blamed on whichever file it stands for.
 ln -s loop loop
 expect_exit 2 "$PROGRAM" -s house loop -o saved
+expect_exit 2 "$PROGRAM" -s missing ad -o loop
 expect_exit 3 "$PROGRAM" -s house ad -o loop
 expect_text err "can't write the cleaned copy: loop"
 
