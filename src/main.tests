@@ -592,6 +592,121 @@ test "an adopted paragraph style is used for untagged lines" with scenarios {
   )
 }
 
+test "an untagged line keeps an applied character style, unless losing it saves an override"
+    with scenarios {
+  expect_cleaned(
+    """
+      <char Kicker><size 14>Sale</size></char>
+      <char Kicker><font Futura><size 14>Today</size></font></char>
+
+      """,
+    """
+      <para Body><char Kicker><size 14>Sale</size></char>
+      <para Subhead>Today
+
+      """,
+    "Overrides: 3 before, 1 after.",
+    more_styles: """
+      [character Kicker]
+      size = 12
+      weight = bold
+
+      """,
+  )
+}
+
+test "a character style that would be replaced counts as lost, but not on a tagged line"
+    with scenarios {
+  expect_cleaned(
+    """
+      <weight bold>Everything must go</weight><char Fine> see terms</char>
+      <weight bold>Everything must go</weight><size 7> see terms</size>
+      <para Callout>Sale<char Fine><weight regular> see terms</weight></char>
+
+      """,
+    """
+      <para Body><char Strong>Everything must go</char><char Fine> see terms</char>
+      <para Callout>Everything must go<char Footnote> see terms</char>
+      <para Callout>Sale<char Footnote> see terms</char>
+
+      """,
+    "Overrides: 4 before, 0 after.",
+    more_styles: """
+      [paragraph Callout]
+      based on = Body
+      weight = bold
+      [character Fine]
+      size = 7
+      [character Footnote]
+      size = 7
+      weight = regular
+
+      """,
+  )
+}
+
+test "if an untagged line has to lose a character style, the fewest characters do" with scenarios {
+  expect_cleaned(
+    """
+      <char Fine><weight bold>No refunds</weight> ever</char>
+      <char Fine><weight bold>No</weight> refunds</char>
+      <char Fine><weight bold>Café</weight> tax</char>
+
+      """,
+    """
+      <para Callout><char Fine>No refunds</char><char Footnote> ever</char>
+      <para Body><char Warning>No</char><char Fine> refunds</char>
+      <para Body><char Warning>Café</char><char Fine> tax</char>
+
+      """,
+    "Overrides: 3 before, 0 after.",
+    more_styles: """
+      [paragraph Callout]
+      based on = Body
+      weight = bold
+      [character Fine]
+      size = 7
+      [character Footnote]
+      size = 7
+      weight = regular
+      [character Warning]
+      size = 7
+      weight = bold
+
+      """,
+  )
+}
+
+test "of the styles that lose nothing, an untagged line gets the one that styles the least"
+    with scenarios {
+  expect_cleaned(
+    """
+      <weight bold>Everything is </weight><char Price>$2</char>
+      <char Fine>Prices may vary.</char>
+      <size 7>Prices may vary.</size>
+
+      """,
+    """
+      <para Callout>Everything is <char Price>$2</char>
+      <para Body><char Fine>Prices may vary.</char>
+      <para Legal>Prices may vary.
+
+      """,
+    "Overrides: 2 before, 0 after.",
+    more_styles: """
+      [paragraph Callout]
+      based on = Body
+      weight = bold
+      [paragraph Legal]
+      based on = Body
+      size = 7
+      [character Fine]
+      size = 7
+
+      """,
+  )
+}
+
 // Acts as another program on the same machine.
 fn meanwhile(change: fn() fails io.Error) {
   main_host().run_function(() => change() catch e { panic("{e}") })
