@@ -50,6 +50,24 @@ test "with any sheet, an untagged line that's made to look like a style needs no
   }
 }
 
+// A cleaned line shows that its character styles can go with the fewest overrides.
+test "with any sheet, a cleaned line keeps its character styles without its <para> tag" (
+  seed: u64,
+) {
+  job = jobs.job(seed, repeats: 4)
+  known = model.house(job.sheet)
+  for line in known.lines(cleaned(job).texts[0]).filter(line => line.letters.size > 0) {
+    pieces = line.letters.map(letter => {
+      words = if letter.char is some(char) { "{char}".replace("<", "<<") } else { "" }
+      text = model.by_hand(words, letter.values)
+      if letter.style == "" { text } else { "<char {letter.style}>{text}</char>" }
+    })
+
+    again = cleaned(Job { ..job, text: pieces.join("") + "\n" }).texts[0]
+    expect known.lines(again)[0].letters == line.letters
+  }
+}
+
 test "with any sheet, the report counts the overrides before and after" (seed: u64) {
   job = jobs.job(seed)
   known = model.house(job.sheet)

@@ -123,9 +123,11 @@ test "by the model, the look is the same, the styles are the best and ties are k
       == was.letters.map(letter => (letter.char, letter.values))
     total = known.fewest_for(was, line.style)
     expect known.paragraphs.all(other => total <= known.fewest_for(was, other.name))
-    is_plainer = was.is_untagged
-      and line.letters.count(letter => letter.style != "") < known.styled_count(was, was.style)
-    expect line.style == was.style or total < known.fewest_for(was, was.style) or is_plainer
+    styled = line.letters.count(letter => letter.style != "")
+    wins_tie = was.is_untagged
+      and (known.lost_count(was, line.style), styled)
+        < (known.lost_count(was, was.style), known.styled_count(was, was.style))
+    expect line.style == was.style or total < known.fewest_for(was, was.style) or wins_tie
     for place, letter in line.letters {
       needed = known.overrides(line.style, letter.style, letter.values)
       applied = was.letters[place].style

@@ -99,7 +99,27 @@ pub spec fn left_styled(house: Sheet, paragraph: ParagraphStyleId, runs: [Run]) 
   })
 }
 
-// For a line with no <para> tag, fewer overrides come first, and then fewer styled characters.
+// How many characters would lose their applied character style, since it wouldn't fit best.
+pub spec fn lost(house: Sheet, paragraph: ParagraphStyleId, runs: [Run]) -> Int {
+  runs.sum(run => if is_lost(house, paragraph, run.style, run.look) {
+    max(1, run.text.char_count())
+  } else {
+    0
+  })
+}
+
+spec fn is_lost(
+  house: Sheet,
+  paragraph: ParagraphStyleId,
+  applied: CharacterStyleId?,
+  wanted: Look,
+) -> Bool {
+  applied is not none
+    and needed(house, paragraph, applied, wanted) > fewest(house, paragraph, wanted)
+}
+
+// For a line with no <para> tag, fewer overrides come first, then fewer characters that lose their
+// style, and then fewer styled characters.
 pub spec fn serves_better(
   house: Sheet,
   style: ParagraphStyleId,
@@ -107,9 +127,13 @@ pub spec fn serves_better(
   runs: [Run],
 ) -> Bool {
   stretches = document.stretch_looks(runs)
-  total(house, style, stretches) < total(house, other, stretches)
-    or (total(house, style, stretches) == total(house, other, stretches)
-      and left_styled(house, style, runs) < left_styled(house, other, runs))
+  if total(house, style, stretches) != total(house, other, stretches) {
+    total(house, style, stretches) < total(house, other, stretches)
+  } else if lost(house, style, runs) != lost(house, other, runs) {
+    lost(house, style, runs) < lost(house, other, runs)
+  } else {
+    left_styled(house, style, runs) < left_styled(house, other, runs)
+  }
 }
 
 // If the line has no <para> tag, no style would serve it better than this one. It only leaves the
@@ -257,6 +281,7 @@ pub proof fn an_imitation_needs_no_tags(
   prove fewest(house, alike, wanted) == 0 and not is_left_styled(house, alike, none, wanted)
   prove total(house, alike, stretches) == 0
   prove left_styled(house, alike, before.runs) == 0
+  prove lost(house, alike, before.runs) == 0
 
   // That style can't be bettered, so the one that was chosen has to do just as well.
   prove not serves_better(house, alike, after.style, before.runs)
@@ -266,4 +291,33 @@ pub proof fn an_imitation_needs_no_tags(
   prove every letter in document.letters(before.runs) {
     letter.style is none and letter.look == wanted and needed(house, after.style, none, wanted) == 0
   }
+}
+
+// A line with no <para> tag keeps every character style that was applied, if some choice of styles
+// with the fewest overrides would.
+pub proof fn no_style_is_lost_needlessly(
+  house: Sheet,
+  before: Paragraph,
+  after: Paragraph,
+  other: ParagraphStyleId,
+) {
+  require is_restyled(house, before, after), not before.is_style_chosen
+  require Int(other) < house.paragraph_styles.size
+  require total(house, other, document.stretch_looks(before.runs))
+    <= total(house, after.style, document.stretch_looks(before.runs))
+  require every run in before.runs {
+    run.style is none or needed(house, other, run.style, run.look) == fewest(house, other, run.look)
+  }
+
+  claim document.each_letter(
+    before.runs,
+    after.runs,
+    (was, now) => was.style is none or now.style == was.style,
+  )
+
+  prove lost(house, other, before.runs) == 0
+  prove not serves_better(house, other, after.style, before.runs)
+  prove every run in before.runs { not is_lost(house, after.style, run.style, run.look) }
+
+  document.letters_are_from_runs(before.runs)
 }

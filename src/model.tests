@@ -223,6 +223,13 @@ pub fn House.styled_count(self, line: Line, paragraph: Str) -> Int {
   line.letters.count(each => @character_style(paragraph, each.values, each.style) != "")
 }
 
+// How many of them would have an applied character style replaced or dropped.
+pub fn House.lost_count(self, line: Line, paragraph: Str) -> Int {
+  line.letters.count(each => {
+    each.style != "" and @character_style(paragraph, each.values, each.style) != each.style
+  })
+}
+
 // The line in the styles that it should end up with. `min_by` settles a full tie by the sheet's
 // order.
 pub fn House.restyled(self, line: Line) -> Line {
@@ -231,6 +238,7 @@ pub fn House.restyled(self, line: Line) -> Line {
   best = @paragraphs.min_by(
     style => (
       @fewest_for(line, style.name),
+      if line.is_untagged { @lost_count(line, style.name) } else { 0 },
       if line.is_untagged { @styled_count(line, style.name) } else { 0 },
       style.name != line.style,
       runs.count(((values, applied)) => @character_style(style.name, values, applied) != applied),
