@@ -1,11 +1,7 @@
 # Notes
 
 ## Open questions
-- **Should a line with no `<para>` tag lose a character style that I applied to all of it?** For now
-  rule 3 keeps it, and its characters count as being in a character style. So
-  `<char Fine>Prices may vary.</char>` stays in Body and Fine, even if Legal looks just the same.
-- **Is an accent that's typed apart from its letter a character of its own?** For now it is, since
-  a character is one Unicode code point. That only matters in a close count on an untagged line.
+None.
 
 ## Rules that always hold
 1. Every character and every blank line comes out as it went in, with exactly the font, size, weight
@@ -28,6 +24,8 @@
     of my paragraph styles, comes out in such a style with no other tags.
 11. The rule for lines with no `<para>` tag never changes how a tagged line comes out with the same
     sheet.
+12. A line with no `<para>` tag keeps every character style that I applied, whenever some choice of
+    styles with the fewest overrides would.
 
 ## Other rules
 The owner has decided these:
@@ -49,8 +47,10 @@ The owner has decided these:
 - A save can't go through a link that's in the output folder and leads out of it. That's exit 3, even
   for `--adopt`.
 - Of the paragraph styles that need the fewest overrides, a line with no `<para>` tag gets the one
-  that leaves the fewest of its characters in character styles. A space, `é`, `<<` and a blank line
-  are one each. Looks are taken after `--snap`, and adopted styles take part like any other.
+  where the fewest characters lose an applied character style, whether it's replaced or dropped,
+  and then the one that leaves the fewest in character styles. A character is one code point, and
+  `<<` and a blank line are one each. Looks are taken after `--snap`, and adopted styles take part
+  like any other.
 - If that leaves several, the sheet's first wins if it's among them. Otherwise it's a tie between
   new paragraph styles, as below.
 

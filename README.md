@@ -135,9 +135,14 @@ last line ending.
 ### Lines with no `<para>` tag
 
 Nobody chose such a line's paragraph style, so the sheet's first only decides how it looks, and what
-the report counts as "before". Fewest overrides still comes first. Of the paragraph styles that need
-the fewest, the line gets the one that leaves the fewest of its characters in character styles. With
-a bold paragraph style Callout and a regular character style Plain, these lines
+the report counts as "before". The line gets the paragraph style with:
+
+1. the fewest overrides;
+2. then the fewest characters that lose a character style that you applied, whether it's replaced or
+   dropped;
+3. then the fewest characters in character styles.
+
+With a bold paragraph style Callout and a regular character style Plain, these lines
 
     <weight bold>Everything must go</weight> now
     Come and get it <weight bold>now</weight>
@@ -147,10 +152,11 @@ come out as
     <para Callout>Everything must go<char Plain> now</char>
     <para Body>Come and get it <char Strong>now</char>
 
-A space, `é` and `<<` are one character each, and so is a blank line. Looks are taken after `--snap`,
-and with `--adopt` the adopted styles take part like any other. A character style that you applied
-is kept if it fits as well as any under the paragraph style that the line gets, and its characters
-count. So a line can lose one by moving to a paragraph style that needs just as many overrides.
+A character is one Unicode code point, so a space and `é` are one each. So are `<<` and a blank line.
+Looks are taken after `--snap`, and with `--adopt` the adopted styles take part like any other. A
+character style that you applied is kept if it fits as well as any under the paragraph style that
+the line gets, and its characters count. So the line keeps every one, whenever some choice of styles
+with the fewest overrides would.
 
 If several paragraph styles are still level, the sheet's first wins if it's among them. Otherwise
 it's the one that changes the fewest character styles, and then the earliest in the sheet.
@@ -177,8 +183,11 @@ sheet, and "house values" still means those of your own.
 - A line that has a `<para>` tag keeps that style unless another needs fewer overrides.
 - A character style that you applied is kept unless another, or none, needs fewer overrides under
   the paragraph style that the line ends up with.
-- Of the paragraph styles that need the fewest overrides, a line with no `<para>` tag gets one that
-  leaves the fewest characters in character styles. The sheet's first wins if it's among those.
+- Of the paragraph styles that need the fewest overrides, a line with no `<para>` tag gets one where
+  the fewest characters lose an applied character style, and then the fewest are left in character
+  styles. The sheet's first wins if it's among those.
+- Such a line keeps every character style that you applied, whenever some choice of styles with the
+  fewest overrides would.
 - If such a line has no character style, and looks throughout just like one of the paragraph styles,
   it gets such a style, and needs no character style and no override.
 - With `--snap`, a size or a color changes exactly when it was asked for, isn't a house one, and has

@@ -79,36 +79,33 @@ fn best_paragraph_style(house: Sheet, paragraph: Paragraph) -> ParagraphStyleId 
   joined = paragraph.joined()
   stretches = joined.runs.chunks_by(run => run.look)
   var best = paragraph.style, fewest = total_cost(costs, paragraph.style)
-  var fewest_styled = styled_characters(house, paragraph.style, paragraph, costs)
+  var least = tally(house, paragraph.style, paragraph, costs)
   for id: ParagraphStyleId, _ in house.paragraph_styles {
     invariant fewest == total_for(house, best, paragraph)
-    invariant fewest_styled == styled_for(house, best, paragraph)
+    invariant least.lost == lost_for(house, best, paragraph)
+    invariant least.styled == styled_for(house, best, paragraph)
     invariant every other: ParagraphStyleId {
       if Int(other) < Int(id) {
-        fewest < total_for(house, other, paragraph)
-          or (fewest == total_for(house, other, paragraph)
-            and fewest_styled <= styled_for(house, other, paragraph))
+        (fewest, least.lost, least.styled) <= rank(house, other, paragraph)
       }
     }
 
     invariant best == paragraph.style
-      or fewest < total_for(house, paragraph.style, paragraph)
-      or (fewest == total_for(house, paragraph.style, paragraph)
-        and fewest_styled < styled_for(house, paragraph.style, paragraph))
+      or (fewest, least.lost, least.styled) < rank(house, paragraph.style, paragraph)
 
     needed = total_cost(costs, id)
-    wins_any_tie = best == paragraph.style and fewest_styled == 0
+    wins_any_tie = best == paragraph.style and least == Tally {}
     if needed > fewest or (needed == fewest and wins_any_tie) { continue }
 
-    styled = styled_characters(house, id, paragraph, costs)
+    counted = tally(house, id, paragraph, costs)
     wins_tie = needed == fewest
-      and styled == fewest_styled
+      and counted == least
       and best != paragraph.style
       and upheaval(house, id, stretches, costs) < upheaval(house, best, stretches, costs)
-    if needed < fewest or styled < fewest_styled or wins_tie {
+    if needed < fewest or counted.is_below(least) or wins_tie {
       best = id
       fewest = needed
-      fewest_styled = styled
+      least = counted
     }
   }
 
@@ -119,10 +116,24 @@ spec fn total_for(house: Sheet, style: ParagraphStyleId, paragraph: Paragraph) -
   fit_rules.total(house, style, document.stretch_looks(paragraph.runs))
 }
 
+spec fn lost_for(house: Sheet, style: ParagraphStyleId, paragraph: Paragraph) -> Int {
+  claim result >= 0
+
+  if paragraph.is_style_chosen { 0 } else { fit_rules.lost(house, style, paragraph.runs) }
+}
+
 spec fn styled_for(house: Sheet, style: ParagraphStyleId, paragraph: Paragraph) -> Int {
   claim result >= 0
 
   if paragraph.is_style_chosen { 0 } else { fit_rules.left_styled(house, style, paragraph.runs) }
+}
+
+spec fn rank(house: Sheet, style: ParagraphStyleId, paragraph: Paragraph) -> (Int, Int, Int) {
+  (
+    total_for(house, style, paragraph),
+    lost_for(house, style, paragraph),
+    styled_for(house, style, paragraph),
+  )
 }
 
 // How many overrides a look needs under each paragraph style, if it has its best character style.
@@ -173,24 +184,27 @@ fn total_cost(costs: [Costs], style: ParagraphStyleId) -> Int {
   costs.sum(stretch => stretch[Int(style)])
 }
 
-// How many characters this paragraph style would leave in character styles. That only has a say
-// for a line with no <para> tag, so it's 0 for any other.
-fn styled_characters(
-  house: Sheet,
-  style: ParagraphStyleId,
-  paragraph: Paragraph,
-  costs: [Costs],
-) -> Int {
-  proved require every stretch in costs { Int(style) < stretch.size }
-  proved require costs.map(stretch => stretch[Int(style)])
-    == document.stretch_looks(paragraph.runs).map(wanted => fit_rules.fewest(house, style, wanted))
+// How many characters would lose their applied character style, and how many would be left in one.
+type Tally { lost: Int = 0, styled: Int = 0 }
 
-  claim result == styled_for(house, style, paragraph)
+fn Tally.is_below(self, other: Tally) -> Bool { (@lost, @styled) < (other.lost, other.styled) }
 
-  if paragraph.is_style_chosen { return 0 }
+// Characters only have a say for a line with no <para> tag, so none are counted for any other.
+fn tally(house: Sheet, style: ParagraphStyleId, paragraph: Paragraph, costs: [Costs]) -> Tally {
+  proved require if Int(style) < house.paragraph_styles.size {
+    (every stretch in costs { Int(style) < stretch.size })
+      and costs.map(stretch => stretch[Int(style)]) == document.stretch_looks(paragraph.runs)
+        .map(wanted => fit_rules.fewest(house, style, wanted))
+  }
 
-  var styled = 0, stretch = 0
+  claim result.lost == lost_for(house, style, paragraph)
+  claim result.styled == styled_for(house, style, paragraph)
+
+  if paragraph.is_style_chosen { return Tally {} }
+
+  var lost = 0, styled = 0, stretch = 0
   for at, run in paragraph.runs {
+    invariant lost == fit_rules.lost(house, style, paragraph.runs[..at])
     invariant styled == fit_rules.left_styled(house, style, paragraph.runs[..at])
     invariant stretch == max(0, document.stretch_looks(paragraph.runs[..at]).size - 1)
 
@@ -198,12 +212,16 @@ fn styled_characters(
     if at > 0 and paragraph.runs[at - 1].look != run.look { stretch += 1 }
     fewest = costs[stretch][Int(style)]
     keeps_one = run.style is not none and cost(house, style, run.style, run.look) == fewest
-    if keeps_one or cost(house, style, none, run.look) > fewest {
-      styled += if run.text.is_empty() { 1 } else { run.text.char_count() }
-    }
+    if run.style is not none and not keeps_one { lost += characters_in(run) }
+    if keeps_one or cost(house, style, none, run.look) > fewest { styled += characters_in(run) }
   }
 
-  styled
+  Tally { lost, styled }
+}
+
+// A blank line counts as one.
+fn characters_in(run: Run) -> Int {
+  if run.text.is_empty() { 1 } else { run.text.char_count() }
 }
 
 // How many runs would change their character style. This settles a tie between two new paragraph

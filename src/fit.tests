@@ -89,6 +89,11 @@ test "an applied character style that would be dropped doesn't count" {
   expect restyled("<char Price><color Ink>a</color></char>", bold_styles) == "<para Callout>a"
 }
 
+test "an untagged blank line keeps its character style in a tie" {
+  blank = "<char Kicker><size 14></size></char>\n"
+  expect restyled(blank, "[character Kicker]\nsize = 12\nweight = bold") == "<para Body>{blank}"
+}
+
 test "a character counts as one, however many bytes it has" {
   wide = each("é", "€", "🍑")
   expect restyled("<weight bold>{wide}</weight>a", bold_styles)
