@@ -94,6 +94,27 @@ test "--snap takes a kind or a value, and may be repeated" with scenarios {
   })
 }
 
+test "no other option with a value may be repeated, in either spelling" with scenarios {
+  with_tool(() => {
+    write_file("other", house_text())
+    (arguments, name) = each(
+      ("-s other -o house", "--styles"),
+      ("--styles other -o house", "--styles"),
+      ("-shouse", "--styles"),
+      ("-o out --out=out", "--out"),
+      ("--out out -o saved", "--out"),
+      ("--out-dir clean --out-dir clean", "--out-dir"),
+      ("--adopt new --adopt newer", "--adopt"),
+      ("--size-within 0.5 --size-within 0.5", "--size-within"),
+      ("--color-within 1 --color-within 2", "--color-within"),
+      ("--suggest-at 3 --suggest-at 3", "--suggest-at"),
+    )
+    result = run_saving_nothing("-s house ad {arguments}")
+    expect result.exit_code == 2 and result.stdout == ""
+    expect result.stderr.contains(" {name} was given twice")
+  })
+}
+
 test "a byte order mark and line endings get through" with scenarios {
   with_tool(() => {
     write_file("ad", "\u{FEFF}a\r\nb")
