@@ -49,6 +49,9 @@ A *stretch* is all the neighboring characters of a paragraph that look the same.
 | `--color-within PERCENT` | How far from a house color is near, in every channel or ink. The default is 3. |
 | `--suggest-at USES` | How many uses earn an exception a suggested style. The default is 3. |
 
+Only `--snap` can be repeated. Any other of these that's given twice, even with the same value, makes
+a command line that can't be understood. The command names it, exits with 2, and saves nothing.
+
 Standard output can't be one of the inputs either. But after `> copy.txt`, the shell empties that
 file before the command starts, and the command can only complain.
 

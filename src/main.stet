@@ -543,7 +543,7 @@ fn main() -> u8 {
   // A run that failed never passes for a success.
   claim if run failed _ { result != 0 }
 
-  options = cli.read<Options>("styleclean") catch e { return cli.report(e) }
+  options = cli.read<Options>("styleclean", reject_repeats: true) catch e { return cli.report(e) }
 
   // Even a complaint would damage the input.
   if gets_messages(options.styles.path()) { return Problem.bad_argument.exit_code }
