@@ -208,6 +208,27 @@ test "a mistake names its file and place, and nothing is written" with scenarios
   })
 }
 
+test "a comment after a font's name is refused, with its place" with scenarios {
+  with_tool(() => {
+    why = "isn't a font: a name can't have # as a word on its own"
+    write_file("noted", house_text().replace("Garamond", "Garamond  # body face"))
+    expect run_saving_nothing("-s noted ad --adopt new")
+      == refused(1, "noted:8: \"Garamond  # body face\" {why}")
+    write_file("ad", "Peaches\n<font Didot # display>Sale</font>\n")
+    expect run_command("-s house ad") == refused(1, "ad:2:1: \"Didot # display\" {why}")
+  })
+}
+
+test "a font's name can have # in a word" with scenarios {
+  expect_cleaned(
+    "<para Subhead><size 13.9>Fresh</size>\n<para Body>Ripe <font Caslon #540>peaches</font>\n",
+    "<para Subhead>Fresh\n<para Body>Ripe <char Script>peaches</char>\n",
+    "Overrides: 2 before, 0 after.",
+    options: "--snap 13.9 --snap colors",
+    more_styles: "[character Script]\nfont = Caslon #540\n",
+  )
+}
+
 test "a file that can't be read or written is reported" with scenarios {
   with_tool(() => {
     write_file("latin1", [0xE9])
