@@ -40,6 +40,17 @@ fn refusal(text: Str) -> Text {
   "accepted"
 }
 
+test "with any sheet, a comment at the end of any line is refused there" (seed: u64) {
+  lines = jobs.job(seed).sheet.lines().map(line => copy line)
+  comment = each("  # a note", "\t#\ta note", " #")
+  for at, line in lines {
+    if line.is_empty() { continue }
+    var noted = copy lines
+    noted[at].add(comment)
+    expect refusal(noted.join("\n")).starts_with("{at + 1}: ")
+  }
+}
+
 test refusal {
   ""                                         => "1: the sheet has no paragraph style"
   "size = 3"                                 => "1: expected a heading such as [paragraph Body] first"
