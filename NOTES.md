@@ -42,6 +42,7 @@ The owner has decided these:
 - Several copies are each read on their own, and get one report, as if they followed one another.
 - `--adopt` takes the run's suggestions in one round, apart from those that hold a near match, and
   then those that no cleaned copy would use. Near matches and `--snap` go by my sheet alone.
+- `--adopt` replaces its file, from this run alone, since a run can't know which ads I still use.
 - No output can be an input or another output, by any name. The new sheet is saved first, and a file
   that can't be saved stops the run.
 - A save can't go through a link that's in the output folder and leads out of it. That's exit 3, even
@@ -70,7 +71,7 @@ The rest are the program's own:
 - A blank line's look is worked out under the line's own paragraph style, even if `<para>` comes
   after its other tags.
 - Names of fonts, styles and colors are compared exactly, so `futura` isn't `Futura`.
-- A comment in the sheet needs a line of its own. After a font's name, `#` is part of the name.
+- The name of a style or a color may have `#` as a word on its own, though a font's can't.
 - A size or an ink that needs more than six decimal places is refused, never rounded.
 - An RGB color is never equal to, or near, a CMYK one.
 - A color that has a house name is written by that name, or the first if it has several.

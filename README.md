@@ -101,6 +101,15 @@ recurs.
     Adopted: paragraph Body 7pt.
     Adopted: character Price Futura 18pt.
 
+**`--adopt` replaces its file, from this run alone.** A run can't know which other ads you still
+use. So if you clean just `ad1` again with `--adopt new`, `new` can lose styles that `clean/ad2`
+needs, with no warning. To redo one ad safely, use `-s new` and no `--adopt`:
+
+    out/styleclean -s new ad1 --out-dir clean
+
+That leaves `new` as it is. Its adopted sizes and colors then count as house values, for near
+matches and `--snap`.
+
 Nothing is saved, not even the folder, if an input is bad, if an output would be an input, or if two
 outputs would be one file. So `a/ad` and `b/ad` can't be cleaned together. Each file is saved whole
 or not at all. If one can't be, the command stops with 3, and those already saved stay. On a disk
@@ -172,6 +181,11 @@ A line that has a `<para>` tag keeps that style unless another needs fewer overr
 `[paragraph NAME]` or `[character NAME]` section for each style. A style may set `font`, `size`,
 `weight` and `color`, and be `based on` another style of its kind. A paragraph style has to set or
 inherit all four. A line that starts with `#` is a comment.
+
+A comment needs a line of its own. So a font's name can't have `#` as a word on its own, with a
+space, a tab or an end of the name on each side. That's refused with its place and exit code 1, in
+the sheet and in a `<font>` tag alike. `Caslon #540` is a good name, and `Garamond #body` is still
+read as a name too.
 
 The house sizes and colors are the named colors, and every size and color that a style sets.
 

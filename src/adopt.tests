@@ -39,7 +39,7 @@ test "the sections end their lines as my sheet does, even if it stops in the mid
 }
 
 test "a name that's awkward in a sheet can be adopted" {
-  font = each("# A", "[A]", "A = B", "based on", "Body", "é\u{A0}")
+  font = each("#A", "[A]", "A = B", "based on", "Body", "é\u{A0}")
   result = adopted("a<font {font}>b</font>".repeat(3))
   expect result.report.starts_with("Overrides: 3 before, 0 after.\nAdopted: character {font}")
 }

@@ -279,9 +279,11 @@ pub proof fn an_imitation_needs_no_tags(
   stretches = document.stretch_looks(before.runs)
   prove every other in stretches { other == wanted }
   prove fewest(house, alike, wanted) == 0 and not is_left_styled(house, alike, none, wanted)
+
+  // The style that the line imitates costs nothing, by any of the three counts.
   prove total(house, alike, stretches) == 0
-  prove left_styled(house, alike, before.runs) == 0
-  prove lost(house, alike, before.runs) == 0
+    and lost(house, alike, before.runs) == 0
+    and left_styled(house, alike, before.runs) == 0
 
   // That style can't be bettered, so the one that was chosen has to do just as well.
   prove not serves_better(house, alike, after.style, before.runs)
@@ -315,6 +317,7 @@ pub proof fn no_style_is_lost_needlessly(
     (was, now) => was.style is none or now.style == was.style,
   )
 
+  // The other style loses nothing, so it would have won if the chosen one lost anything.
   prove lost(house, other, before.runs) == 0
   prove not serves_better(house, other, after.style, before.runs)
   prove every run in before.runs { not is_lost(house, after.style, run.style, run.look) }

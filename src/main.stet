@@ -352,9 +352,7 @@ fn protect_report(outputs: [Output]) {
     every output in outputs { spares_report(output.path) }
   }
 
-  for at, output in outputs {
-    invariant every done in outputs[..at] { spares_report(done.path) }
-
+  for output in outputs {
     if output.path is some(file) and gets_messages(file) and not is_stream(file) {
       fail failure(:bad_argument, "{output.label} would overwrite the report")
     }

@@ -467,6 +467,21 @@ test "with nothing to adopt, the new sheet is just mine" with scenarios {
   })
 }
 
+test "one ad is redone safely with the new sheet, but --adopt would replace that" with scenarios {
+  with_tool(() => {
+    for name in ["ad1", "ad2", "ad3"] { write_file(name, "<size 7>Legal</size>\n") }
+    expect run_command("-s house ad1 ad2 ad3 --out-dir clean --adopt new").exit_code == 0
+
+    write_file("ad1", "<size 7>Redone</size>\n")
+    expect run_command("-s new ad1 --out-dir clean").exit_code == 0
+    expect read_file("clean/ad1") == "<para Body 7pt>Redone\n"
+    expect run_command("-s new clean/ad2").stdout == "<para Body 7pt>Legal\n"
+
+    expect run_command("-s house ad1 --out-dir clean --adopt new").exit_code == 0
+    expect read_file("new") == house_text()
+  })
+}
+
 test "the new sheet can't be an input or another output" with scenarios {
   with_tool(() => {
     (arguments, message) = each(

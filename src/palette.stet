@@ -23,9 +23,12 @@ pub fn is_name(text: Str) -> Bool {
     and text.char_list().all(char => char is not '<' | '>' and not char.is_unsafe_to_print())
 }
 
+// A # that's a word on its own was meant as a comment, and not as part of a font's name.
+fn has_comment(text: Str) -> Bool { text.split_in(ascii_set(" \t")).any(word => word == "#") }
+
 pub fn Palette.parse(self, attribute: Attribute, text: Str) -> Value? {
   match attribute {
-    :font => if is_name(text) { :font(text) } else { none }
+    :font => if is_name(text) and not has_comment(text) { :font(text) } else { none }
     :size => :size(try TypeSize.of(try Points.read(text.trim_suffix("pt").trim_end())))
     :weight => :weight(try parse_weight(text))
     :color =>
@@ -40,6 +43,10 @@ fn parse_weight(text: Str) -> Weight? {
 
 // Says why `parse` refused the text.
 pub fn complaint(attribute: Attribute, text: Str) -> Text {
+  if attribute == :font and has_comment(text) {
+    return "\"{text}\" isn't a font: a name can't have # as a word on its own"
+  }
+
   "\"{text}\" isn't a {attribute.name}: expected {expected(attribute)}"
 }
 

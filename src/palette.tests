@@ -14,6 +14,15 @@ test respelled {
   :font, ""                     => none
   :font, "a>b"                  => none
   :font, "a\u{1B}[2J"           => none
+  :font, "Caslon #540"          => "Caslon #540"
+  :font, "Garamond #body"       => "Garamond #body"
+  :font, "C# ## Sans"           => "C# ## Sans"
+  :font, "a\u{A0}# b"           => "a\u{A0}# b"
+  :font, "a # b"                => none
+  :font, "a\t#\tb"              => none
+  :font, "a #"                  => none
+  :font, "# a"                  => none
+  :font, "#"                    => none
   :size, "100"                  => "100"
   :size, "12.50 pt"             => "12.5"
   :size, "11.999999"            => "11.999999"
@@ -34,7 +43,8 @@ test respelled {
 }
 
 test "a value reads back as it was written" (value: Value) {
-  is_refused = value is :font(name) and not is_name(name)
+  is_refused =
+    value is :font(name) and (not is_name(name) or " {name} ".replace("\t", " ").contains(" # "))
   read_back = house().parse(value.attribute(), house().spell(value))
   expect if is_refused { read_back is none } else { read_back == value }
 }

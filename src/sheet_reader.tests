@@ -51,6 +51,11 @@ test "with any sheet, a comment at the end of any line is refused there" (seed: 
   }
 }
 
+test "a style's name or a color's can have # as a word" {
+  text = house_text().replace("Brand Red", "Red # 2").replace("Strong", "Strong # 2")
+  expect refusal(text) == "accepted"
+}
+
 test refusal {
   ""                                         => "1: the sheet has no paragraph style"
   "size = 3"                                 => "1: expected a heading such as [paragraph Body] first"
