@@ -147,10 +147,10 @@ fn follow(path: Path, makes_folders: Bool) -> Place {
   Place { path: to_examine(([reached] + names).join("/")), mark: Mark { ..mark_of(folder), names } }
 }
 
-// Returns none if there's no link there.
+// Returns none if there's no link there, or one that only the system may follow, as in /proc.
 fn link_target(path: Str) -> Text? {
   target = file_details.link_target(to_examine(path)) catch io.Error {
-    reason: :invalid | :missing,
+    reason: :invalid | :missing | :denied,
     ..,
   } {
     return none

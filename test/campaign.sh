@@ -109,6 +109,9 @@ run '-s house ad1 ../shared/ad --out-dir linked --adopt linked/drive/new' 3
 run '-s house ad1 ../shared/ad --out-dir adopted --adopt linked/drive/new' 0
 cmp expected ../shared/new
 
+# A stream's name goes through links that can be followed, but not read.
+expect_refusal '-s house ad1 --out-dir /dev/stdin < ad1' '--out-dir would overwrite an input'
+
 # Standard output isn't used, so it can be anything.
 run '-s house ad1 ad2 --out-dir clean >> ad1' 0
 echo '<size 7>c</size>' | cmp - ad1
