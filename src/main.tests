@@ -881,3 +881,18 @@ test "whenever inputs and old outputs are saved anew, a valid run succeeds" with
     )
   })
 }
+
+// Some editors start a save in this way.
+test "whenever an old output is removed, a valid run succeeds" with scenarios {
+  with_tool(() => {
+    write_file("clean/ad", "old")
+    at_each_moment(
+      "-s house ad {each("--out-dir clean", "-o clean/ad")}",
+      () => io.remove("clean/ad"),
+      result => {
+        expect result == CommandResult { stderr: ad_report }
+        write_file("clean/ad", "old")
+      },
+    )
+  })
+}

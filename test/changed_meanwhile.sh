@@ -17,7 +17,10 @@ run() {
   code=0
   sh -c "\"\$0\" $arguments" "$PROGRAM" 2> err || code=$?
   wait $!
-  [ "$code" = "$3" ] || { echo "$arguments, with $change: it exited with $code: $(cat err)"; exit 1; }
+  if [ "$code" != "$3" ]; then
+    echo "$arguments, with $change: it exited with $code: $(cat err)"
+    exit 1
+  fi
 }
 
 # Takes a command line, what's done meanwhile, and the word that the ad should be left with.
@@ -34,7 +37,8 @@ expect_refusal '-s house slow ads/ad --out-dir clean' 'ln -s ads clean' Old
 
 # This save replaces the link that was named, and not the ad that it led to.
 expect_refusal '-s house slow linked/ad --out-dir ads' 'sed -i s/Old/New/ linked/ad' Old
-expect_refusal '-s house linked/ad slow --out-dir clean' 'sed -i s/Old/New/ linked/ad; ln -s ads clean' Old
+expect_refusal '-s house linked/ad slow --out-dir clean' \
+  'sed -i s/Old/New/ linked/ad; ln -s ads clean' Old
 
 # After this save, the output is the old file, and the input is a new one.
 expect_refusal '-s slow ads/ad >> ads/ad' 'sed -i s/Old/New/ ads/ad' New
@@ -52,7 +56,8 @@ grep -q 'would be one file' err
 [ ! -e new ]
 
 # Valid runs go on, though the disk may give an output the inode number that an input had.
-for change in 'rm ads/ad hard-link; mkdir clean; echo old > clean/ad' 'rm -r ads; mkdir clean ads'; do
+for change in 'rm ads/ad hard-link; mkdir clean; echo old > clean/ad' \
+    'rm -r ads; mkdir clean ads'; do
   run '-s house ads/ad slow --out-dir clean --snap all' "$change" 0
   echo '<para Body>Old' | cmp - clean/ad
 done
