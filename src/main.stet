@@ -537,7 +537,7 @@ fn report_error(problem: Problem, message: Str) -> u8 {
   io.report(problem.exit_code, "styleclean: {system.unquoted_line(message)}")
 }
 
-fn main() -> u8 {
+pub fn main() -> u8 {
   // A run that failed never passes for a success.
   claim if run failed _ { result != 0 }
 
