@@ -3,8 +3,7 @@ import ./jobs
 import ./model
 import ./samples { ads, house_text, usual }
 
-const plain = Settings { tolerance: usual, snap: [], suggest_at: 3 }
-const adopting = Settings { ..plain, adopts: true }
+const adopting = Settings { ..usual, adopts: true }
 const small_print = "<size 7>One</size>\n<size 7>Two</size>\n<size 7>Three</size>\n"
 
 fn adopted(text: Str, sheet: Str = house_text()) -> Cleaned {
@@ -53,7 +52,7 @@ test "a near match isn't adopted, but a value that it was snapped to is" {
 
 fn settings_for(seed: u64) -> Settings {
   Settings {
-    ..plain,
+    ..usual,
     snap: if seed % 2 == 0 { [] } else { [:everything] },
     suggest_at: 1 + Int(seed % 3),
   }
@@ -105,7 +104,7 @@ test "with any campaign, adopting does no harm, and cleaning again changes nothi
   for at, text in result.texts {
     expect known.appearance(text) == mine.appearance(without.texts[at])
     expect known.override_count(text) <= mine.override_count(without.texts[at])
-    expect clean.clean(result.sheet, ads([text]), plain).texts == [text]
+    expect clean.clean(result.sheet, ads([text]), usual).texts == [text]
   }
 
   // What's still suggested is what the next run would suggest.

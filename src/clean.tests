@@ -1,7 +1,7 @@
 import tasks
 import ./jobs { Job }
 import ./model
-import ./samples { ads, house_text, usual }
+import ./samples { ads, house_text, snapping_all, usual }
 
 const flyer: [u8] = embed "../examples/flyer.txt"
 
@@ -11,15 +11,13 @@ test "damaged copy is cleaned or refused" (position: u16, new_byte: u8?) {
   var input = copy flyer
   index = Int(position) % input.size
   if new_byte is some(byte) { input[index] = byte } else { input.truncate(index) }
-  settings = Settings { tolerance: usual, snap: [:everything], suggest_at: 3 }
   tasks.isolated(limits: tasks.Limits { cpu: :total(1s), memory: 1 << 28 }, () => {
-    _ = clean(house_text(), ads([input.utf8_lossy()]), settings) catch BadCopy(_) {}
+    _ = clean(house_text(), ads([input.utf8_lossy()]), snapping_all) catch BadCopy(_) {}
   })
 }
 
 fn cleaned(job: Job, requests: List<Request> = []) -> Cleaned {
-  settings = Settings { tolerance: usual, snap: requests, suggest_at: 3 }
-  clean(job.sheet, ads([job.text]), settings)
+  clean(job.sheet, ads([job.text]), Settings { ..usual, snap: requests })
 }
 
 test "with any sheet, every character and blank line keeps its look" (seed: u64) {
@@ -126,8 +124,7 @@ test "with any sheet, the tolerances decide what's reported and snapped" (seed: 
     color_within: tolerance.color.units,
   }
 
-  settings = Settings { tolerance, snap: [:everything], suggest_at: 3 }
-  result = clean(job.sheet, ads([job.text]), settings)
+  result = clean(job.sheet, ads([job.text]), Settings { ..snapping_all, tolerance })
   findings = known.findings(job.text, _ => true)
   expect known.reported(result.report) == findings
   expect known.cleaned_lines(result.texts[0])
@@ -179,30 +176,27 @@ test "with any sheet, a look that keeps needing overrides gets a style, and only
 }
 
 test "each copy is read on its own, and the first mistake is named" {
-  settings = Settings { tolerance: usual, snap: [], suggest_at: 3 }
   expect clean(
     house_text(),
     ads(["Fine.\n", "Fine.\n<size 7>Small\n", "print</size>\n"]),
-    settings,
+    usual,
   ) fails BadCopy { name: "ad2", mistake: copy_reader.CopyError { line: 2, column: 1, .. } }
 }
 
 test "a near match in several copies has one line, and uses in all of them count" {
-  settings = Settings { tolerance: usual, snap: [], suggest_at: 3 }
   small = "<size 9.9>a</size>"
-  expect clean(house_text(), ads(["\n{small}\n\n\n{small}", "", "{small}\n"]), settings).report
-    == """
-      Overrides: 3 before, 3 after.
-      Not changed: size 9.9 is near 10 (ad1 lines 2, 5; ad3 line 1).
+  expect clean(house_text(), ads(["\n{small}\n\n\n{small}", "", "{small}\n"]), usual).report == """
+    Overrides: 3 before, 3 after.
+    Not changed: size 9.9 is near 10 (ad1 lines 2, 5; ad3 line 1).
 
-      Suggested styles, to add to the sheet:
+    Suggested styles, to add to the sheet:
 
-      # For 3 paragraphs (ad1 lines 2, 5; ad3 line 1).
-      # Its size is a near match, which you may want to snap instead.
-      [paragraph Body 9.9pt]
-      based on = Body
-      size = 9.9
-      """
+    # For 3 paragraphs (ad1 lines 2, 5; ad3 line 1).
+    # Its size is a near match, which you may want to snap instead.
+    [paragraph Body 9.9pt]
+    based on = Body
+    size = 9.9
+    """
 }
 
 test "with any sheet, each copy is cleaned as if alone, and reported as if they were joined" (
@@ -210,12 +204,7 @@ test "with any sheet, each copy is cleaned as if alone, and reported as if they 
   is_snapping: Bool,
 ) {
   campaign = jobs.campaign(seed)
-  settings = Settings {
-    tolerance: usual,
-    snap: if is_snapping { [:everything] } else { [] },
-    suggest_at: 3,
-  }
-
+  settings = if is_snapping { snapping_all } else { usual }
   result = clean(campaign.sheet, ads(campaign.texts), settings)
   expect result.texts
     == campaign.texts.map(text => clean(campaign.sheet, ads([text]), settings).texts[0])

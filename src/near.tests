@@ -5,7 +5,7 @@ import ./sheet_reader
 
 fn reported(text: Str, more_styles: Str = "") -> List<Text> {
   styles = house(more_styles)
-  find(styles, copy_reader.parse(styles, text).paragraphs, usual)
+  find(styles, copy_reader.parse(styles, text).paragraphs, usual.tolerance)
     .map(miss => report.near_match(styles, one_copy(), miss, none))
 }
 
@@ -24,7 +24,8 @@ test "a color is a house one if it has a name, or if any style sets it" {
   )
   styles =
     sheet_reader.parse("[paragraph Body]\nfont = F\nsize = 10\nweight = 400\ncolor = #000\n{sheet}")
-  expect find(styles, copy_reader.parse(styles, "<color #008081>a</color>").paragraphs, usual) == [
+  paragraphs = copy_reader.parse(styles, "<color #008081>a</color>").paragraphs
+  expect find(styles, paragraphs, usual.tolerance) == [
     NearMatch {
       found: :color(:rgb(0, 128, 129)),
       nearest: [:color(:rgb(0, 128, 128))],

@@ -1,34 +1,27 @@
 // What the other tests share.
-import ./clean { Source }
+import ./clean { Settings, Source }
 import ./near { Tolerance }
 import ./places { Places }
 import ./sheet { Sheet }
 import ./sheet_reader
 
 const house_bytes: [u8] = embed "../examples/house.styles"
-pub const usual = Tolerance { size: 0.5, color: 3 }
 
-// Sections for the end of the sample sheet, which give a line two ways to get the same look.
-pub const small_styles = """
-  [paragraph Legal]
-  based on = Body
-  size = 7
-  [character Fine]
-  size = 7
+// What a run with no options uses.
+pub const usual = Settings { tolerance: Tolerance { size: 0.5, color: 3 }, snap: [], suggest_at: 3 }
+pub const snapping_all = Settings { ..usual, snap: [:everything] }
 
-  """
+// Sections for the end of the sample sheet.
+pub const legal = "[paragraph Legal]\nbased on = Body\nsize = 7\n"
+pub const callout = "[paragraph Callout]\nbased on = Body\nweight = bold\n"
+const deck = "[paragraph Deck]\nbased on = Subhead\nweight = regular\n"
+pub const fine = "[character Fine]\nsize = 7\n"
+pub const footnote = "[character Footnote]\nsize = 7\nweight = regular\n"
+const plain = "[character Plain]\nweight = regular\n"
 
-pub const bold_styles = """
-  [paragraph Callout]
-  based on = Body
-  weight = bold
-  [paragraph Deck]
-  based on = Subhead
-  weight = regular
-  [character Plain]
-  weight = regular
-
-  """
+// Each of these gives a line two ways to get the same look.
+pub const small_styles = legal + fine
+pub const bold_styles = callout + deck + plain
 
 pub fn house_text() -> Text { house_bytes.utf8_lossy() }
 

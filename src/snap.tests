@@ -1,14 +1,10 @@
-import ./clean { Cleaned }
+import ./clean { Cleaned, Settings }
 import ./clutter { Step, cluttered }
 import ./model
 import ./samples { ads, house_text, usual }
 
 fn snapped(text: Str, requests: List<Request>, more_styles: Str = "") -> Cleaned {
-  clean.clean(house_text() + more_styles, ads([text]), clean.Settings {
-    tolerance: usual,
-    snap: requests,
-    suggest_at: 3,
-  })
+  clean.clean(house_text() + more_styles, ads([text]), Settings { ..usual, snap: requests })
 }
 
 test "only what was asked for is changed" {

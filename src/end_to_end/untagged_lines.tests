@@ -1,6 +1,6 @@
 // Which paragraph style a line with no <para> tag gets.
 import server/scenarios
-import /src/samples { bold_styles, small_styles }
+import /src/samples { bold_styles, callout, fine, footnote, legal, small_styles }
 import ./machine { expect_cleaned }
 
 test "an untagged line of small print gets a paragraph style, and a footnote mark doesn't"
@@ -167,17 +167,7 @@ test "a character style that would be replaced counts as lost, but not on a tagg
 
       """,
     "Overrides: 4 before, 0 after.",
-    more_styles: """
-      [paragraph Callout]
-      based on = Body
-      weight = bold
-      [character Fine]
-      size = 7
-      [character Footnote]
-      size = 7
-      weight = regular
-
-      """,
+    more_styles: callout + fine + footnote,
   )
 }
 
@@ -196,20 +186,7 @@ test "if an untagged line has to lose a character style, the fewest characters d
 
       """,
     "Overrides: 3 before, 0 after.",
-    more_styles: """
-      [paragraph Callout]
-      based on = Body
-      weight = bold
-      [character Fine]
-      size = 7
-      [character Footnote]
-      size = 7
-      weight = regular
-      [character Warning]
-      size = 7
-      weight = bold
-
-      """,
+    more_styles: callout + fine + footnote + "[character Warning]\nsize = 7\nweight = bold\n",
   )
 }
 
@@ -229,16 +206,6 @@ test "of the styles that lose nothing, an untagged line gets the one that styles
 
       """,
     "Overrides: 2 before, 0 after.",
-    more_styles: """
-      [paragraph Callout]
-      based on = Body
-      weight = bold
-      [paragraph Legal]
-      based on = Body
-      size = 7
-      [character Fine]
-      size = 7
-
-      """,
+    more_styles: callout + legal + fine,
   )
 }
