@@ -38,7 +38,8 @@ test "a file that can't be read or written is reported" with scenarios {
     write_file("latin1", [0xE9])
     expect run_command("-s house x") == refused(2, "x: no such file or folder")
     expect run_command("-s house latin1").exit_code == 2
-    expect run_command("-s house ad -o missing/out").exit_code == 3
+    expect run_saving_nothing("-s house ad -o missing/out")
+      == refused(3, "can't write the cleaned copy: missing/out: no such file or folder")
   })
 }
 
@@ -53,5 +54,35 @@ test "one bad input saves nothing, not even the folder" with scenarios {
       ("-s house ad .", refused(2, ".: it's a folder")),
     )
     expect run_saving_nothing("{inputs} --out-dir clean {each("", "--adopt new")}") == refusal
+  })
+}
+
+test "a circle of styles is refused, at the first of them" with scenarios {
+  with_tool(() => {
+    circle = "\n[character Sale]\nbased on = Deal\n\n[character Deal]\nbased on = Sale\n"
+    write_file("house", house_text() + circle)
+    expect run_saving_nothing("-s house ad -o out")
+      == refused(1, "house:31: \"Sale\" is based on a circle of styles")
+  })
+}
+
+test "when several things are wrong, the complaints have a fixed order" with scenarios {
+  with_tool(() => {
+    write_file("ads/ad", "Plums\n")
+    write_file("bad", "</size>")
+    unreadable = "missing: no such file or folder"
+    (arguments, message) = each(
+      ("-s missing ad flyer", "several copies need --out-dir"),
+      ("-s missing ad ads/ad --out-dir clean", unreadable),
+      ("-s missing ad -o missing", unreadable),
+      ("-s house missing -o house --adopt house", "--adopt and --out would be one file"),
+      ("-s house missing -o house", "--out would overwrite an input"),
+      ("-s house ad -o house --adopt ad", "--out would overwrite an input"),
+      ("-s house missing ads/ad --out-dir ads", unreadable),
+      ("-s house missing -o missing", unreadable),
+      ("-s house ads/ad missing --out-dir ads", "ads/ad (from ads/ad) would overwrite an input"),
+      ("-s bad ad -o ad", "--out would overwrite an input"),
+    )
+    expect run_saving_nothing(arguments) == refused(2, message)
   })
 }

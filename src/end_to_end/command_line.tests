@@ -1,7 +1,7 @@
 // The options, and how they may be combined.
 import server/scenarios { run_command, write_file }
 import /src/samples { house_text }
-import ./machine { refused, run_saving_nothing, with_tool }
+import ./machine { expect_cleaned, refused, run_saving_nothing, with_tool }
 
 test "--suggest-at sets how often is often enough, and a near match gets a warning" with scenarios {
   with_tool(() => {
@@ -65,4 +65,37 @@ test "several copies need --out-dir, which can't go with --out" with scenarios {
       == refused(2, "--out can't go with --out-dir")
     expect run_saving_nothing("-s house --out-dir clean").exit_code == 2
   })
+}
+
+test "with a wider --size-within, a size between two house sizes still stays" with scenarios {
+  expect_cleaned(
+    "Save <size 12>more</size> on <size 11>figs</size>.\n",
+    "<para Body>Save <size 12>more</size> on figs.\n",
+    """
+      Not changed: size 12 is equally near 10 and 14 (line 1).
+      Changed: size 11 is now 10 (line 1).
+      """,
+    options: "--size-within 2 --snap sizes",
+  )
+}
+
+test "--color-within includes its limit, and never takes RGB for CMYK" with scenarios {
+  gray = "<color cmyk(0, 0, 0, 94.9)>gray</color>"
+  expect_cleaned(
+    "<color cmyk(0, 0, 0, 95)>Soft</color> {gray} <color #000>black</color>\n",
+    "<para Body>Soft {gray} <color #000000>black</color>\n",
+    "Overrides: 3 before, 2 after.\nChanged: color cmyk(0, 0, 0, 95) is now Ink (line 1).",
+    options: "--color-within 5 --snap colors",
+  )
+}
+
+test "a style that --suggest-at 2 suggests doesn't take a house style's name" with scenarios {
+  ad = "Figs <size 18>$5</size>, plums <size 18>$3</size>\n"
+  expect_cleaned(
+    ad,
+    "<para Body>{ad}",
+    "# For 2 stretches (line 1).\n[character 18pt (2)]\nsize = 18",
+    options: "--suggest-at 2",
+    more_styles: "[character 18pt]\nsize = 17\n",
+  )
 }
