@@ -1,8 +1,8 @@
 #!/bin/sh
 # However a run would have ended, it writes nothing anywhere if standard error is one of its inputs.
-set -eu
+. "$(dirname "$0")/helpers.sh"
 
-printf '[paragraph Body]\nfont = Garamond\nsize = 10\nweight = regular\ncolor = #000\n' > good.sheet
+body_sheet > good.sheet
 echo 'a <size 9.9>b</size>' > good.copy
 echo '<size' > mistaken
 printf '\351' > latin1
@@ -13,14 +13,13 @@ ln input hard-link
 ln -s input link
 ln -s ../input folder/link
 
-# Runs a command line, with a copy of the first argument in the file named input.
+# expect_silence FILE ARGUMENTS
+# The file named input starts as a copy of FILE, and has to stay one.
 expect_silence() {
   cat "$1" > input
-  code=0
-  sh -c "\"\$0\" $2" "$PROGRAM" > out 2> err || code=$?
-  if [ "$code" != 2 ] || ! cmp -s "$1" input || [ -s out ] || [ -s err ] || [ -e saved ]; then
-    echo "$2: with $1 as the input, it exited with $code, and left: $(cat input out err)"
-    exit 1
+  run "$2" 2
+  if ! cmp -s "$1" input || [ -s "$stdout" ] || [ -s "$stderr" ] || [ -e saved ]; then
+    fail "$2: with $1 as the input, it left: $(cat input "$stdout" "$stderr")"
   fi
 }
 
@@ -54,3 +53,6 @@ for other in mistaken latin1 missing loop folder; do
   expect_silence good.copy "-s $other input 2>> input"
   expect_silence good.sheet "-s input $other 2>> input"
 done
+
+# A device, such as a terminal, can be read and written with no harm.
+run '-s good.sheet /dev/null 2> /dev/null' 0

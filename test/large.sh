@@ -1,6 +1,6 @@
 #!/bin/sh
 # Cleans a whole catalog against a large sheet: 20,000 paragraphs, and 50 styles of each kind.
-set -eu
+. "$(dirname "$0")/helpers.sh"
 
 awk 'BEGIN {
   print "[paragraph P0]\nfont = Garamond\nsize = 10\nweight = regular\ncolor = #000"

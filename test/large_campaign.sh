@@ -1,10 +1,10 @@
 #!/bin/sh
 # Cleans 500 ads of 400 lines each. Each ad has fonts of its own, so 1,000 styles are adopted.
-set -eu
+. "$(dirname "$0")/helpers.sh"
 
 mkdir ads expected
+body_sheet > house
 awk 'BEGIN {
-  print "[paragraph Body]\nfont = Garamond\nsize = 10\nweight = regular\ncolor = #000"
   for (i = 0; i < 500; i++) {
     ad = "ads/" i
     wanted = "expected/" i
@@ -18,7 +18,7 @@ awk 'BEGIN {
     close(ad)
     close(wanted)
   }
-}' > house
+}' >> house
 
 "$PROGRAM" -s house ads/* --out-dir clean --adopt new 2> report
 diff -r expected clean

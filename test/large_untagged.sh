@@ -1,10 +1,10 @@
 #!/bin/sh
 # Cleans 40,000 untagged lines. On half of them, all 501 paragraph styles need no overrides, so only
 # the characters in character styles tell them apart.
-set -eu
+. "$(dirname "$0")/helpers.sh"
 
+body_sheet > house
 awk 'BEGIN {
-  print "[paragraph Body]\nfont = Garamond\nsize = 10\nweight = regular\ncolor = #000"
   for (i = 0; i < 500; i++) {
     printf "[paragraph P%d]\nbased on = Body\nfont = F%d\nsize = 7\n", i, i
     printf "[character C%d]\nfont = F%d\nsize = 7\n", i, i
@@ -17,7 +17,7 @@ awk 'BEGIN {
     printf "<para P%d>Limit %d.\n", n, i > "expected"
     printf "<para Body>Item <char C%d>%d</char> each\n", n, i > "expected"
   }
-}' > house
+}' >> house
 
 "$PROGRAM" -s house catalog -o out 2> report
 cmp expected out

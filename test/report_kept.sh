@@ -1,8 +1,8 @@
 #!/bin/sh
 # Wherever --out and standard error lead, a run keeps both the copy and the report, or saves nothing.
-set -eu
+. "$(dirname "$0")/helpers.sh"
 
-printf '[paragraph Body]\nfont = Garamond\nsize = 10\nweight = regular\ncolor = #000\n' > house
+body_sheet > house
 echo a > ad
 cleaned='<para Body>a'
 report='Overrides: 0 before, 0 after.'
@@ -10,17 +10,16 @@ refusal='styleclean: --out would overwrite the report'
 ln -s log link
 ln -s /dev/stderr stream-link
 
-# Takes the end of a command line, its exit code, and the lines that the file named log should have.
+# expect_log MORE_ARGUMENTS EXIT_CODE LINE...
+# The file named log has to be left with just those lines.
 expect_log() {
   ending=$1 expected_code=$2
   shift 2
   echo earlier > log
   ln -f log hard-link
-  code=0
-  sh -c "\"\$0\" -s house ad $ending" "$PROGRAM" > out || code=$?
-  if [ "$code" != "$expected_code" ] || [ -s out ] || ! printf '%s\n' "$@" | cmp -s - log; then
-    echo "$ending: it exited with $code, and left: $(cat log out)"
-    exit 1
+  run "-s house ad $ending" "$expected_code"
+  if [ -s "$stdout" ] || ! printf '%s\n' "$@" | cmp -s - log; then
+    fail "$ending: it left: $(cat log "$stdout")"
   fi
 }
 
@@ -37,6 +36,9 @@ for name in /dev/stdout /dev/stderr /dev/fd/1 /dev/fd/2 stream-link; do
   expect_log "-o $name > log 2>&1" 0 "$cleaned" "$report"
   expect_log "-o $name 2>&1 | cat > log" 0 "$cleaned" "$report"
 done
+
+expect_log '> log 2>&1' 0 "$cleaned" "$report"
+expect_log '2>&1 | cat > log' 0 "$cleaned" "$report"
 
 expect_log '-o /dev/null 2> log' 0 "$report"
 expect_log '-o /dev/null 2> /dev/null' 0 earlier
