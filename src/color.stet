@@ -6,6 +6,18 @@ pub type Ink = Percentage where 0 <= it <= 100
 // An RGB color never equals a CMYK one, since converting between them depends on the press.
 pub type Color = rgb(u8, u8, u8) | cmyk(Ink, Ink, Ink, Ink)
 
+// The house colors, by name.
+pub data Palette { colors: Map<Text, Color> = Map() }
+
+// Returns the first, if the color has several names.
+pub fn Palette.name_of(self, wanted: Color) -> Text? {
+  for name, house_color in @colors {
+    if house_color == wanted { return name }
+  }
+
+  none
+}
+
 // Whether the text is meant to spell a color out, and so can't be a house color's name.
 pub fn is_literal(text: Str) -> Bool {
   text.starts_with("#") or text.lower_ascii().starts_with("cmyk(")

@@ -3,8 +3,8 @@
 import scan
 import ./document { Document, Ending, Paragraph, Run }
 import ./look { Attribute, Formatting, Value }
-import ./palette
 import ./sheet { CharacterStyleId, ParagraphStyleId, Sheet }
+import ./spelling
 
 pub data CopyError { line: Int, column: Int, message: Text }
 
@@ -118,8 +118,8 @@ fn OpenTags.apply(edit self, house: Sheet, tag: Tag) {
       else fail tag.mistake("<{tag.name}> isn't one of para, char, font, size, weight and color")
     edit stack = @manual.get_or_insert(attribute, [])
     if tag.is_closing { return close(edit stack, tag) }
-    value = house.palette.parse(attribute, tag.argument)
-      else fail tag.mistake(palette.complaint(attribute, tag.argument))
+    value = spelling.parse(house.palette, attribute, tag.argument)
+      else fail tag.mistake(spelling.complaint(attribute, tag.argument))
     stack.push(Open { value, at: tag.at })
   }
 }

@@ -2,6 +2,7 @@
 import ./copy_reader
 import ./document { Document, Paragraph, Run }
 import ./sheet { ParagraphStyleId, Sheet }
+import ./spelling
 
 type Tag { name: Text, argument: Text }
 
@@ -59,7 +60,7 @@ fn tags_for(house: Sheet, paragraph: ParagraphStyleId, run: Run) -> List<Tag> {
   }
 
   for value in run.overrides(house, paragraph).values() {
-    tags.push(Tag { name: value.attribute().name, argument: house.palette.spell(value) })
+    tags.push(Tag { name: value.attribute().name, argument: spelling.spell(house.palette, value) })
   }
 
   tags

@@ -4,6 +4,7 @@ import ./look { Value }
 import ./near { NearMatch }
 import ./places { Places }
 import ./sheet { Sheet }
+import ./spelling
 import ./suggest { Suggestion }
 
 pub fn summary(house: Sheet, original: [Paragraph], cleaned: [Paragraph]) -> Text {
@@ -21,13 +22,13 @@ pub fn override_count(house: Sheet, counted: [Paragraph]) -> Int {
 pub fn near_match(house: Sheet, places: Places, miss: NearMatch, replacement: Value?) -> Text {
   claim result.starts_with(if replacement is none { "Not changed: " } else { "Changed: " })
 
-  found = "{miss.found.attribute().name} {house.palette.spell(miss.found)}"
+  found = "{miss.found.attribute().name} {spelling.spell(house.palette, miss.found)}"
   found_at = places.describe(miss.lines)
   if replacement is some(value) {
-    return "Changed: {found} is now {house.palette.spell(value)} ({found_at})."
+    return "Changed: {found} is now {spelling.spell(house.palette, value)} ({found_at})."
   }
 
-  nearest = miss.nearest.map(value => house.palette.spell(value)).join(" and ")
+  nearest = miss.nearest.map(value => spelling.spell(house.palette, value)).join(" and ")
   how_near = if miss.nearest.size > 1 { "equally near" } else { "near" }
   "Not changed: {found} is {how_near} {nearest} ({found_at})."
 }
@@ -61,7 +62,7 @@ pub fn section(house: Sheet, suggested: Suggestion) -> Text {
   var out = "[{suggested.exception.base.kind()} {suggested.name}]"
   if suggested.exception.base.style_name(house) is some(parent) { out.add("\nbased on = {parent}") }
   for value in suggested.exception.formatting.values() {
-    out.add("\n{value.attribute().name} = {house.palette.spell(value)}")
+    out.add("\n{value.attribute().name} = {spelling.spell(house.palette, value)}")
   }
 
   out

@@ -1,6 +1,6 @@
 // The house style sheet, with its inheritance already worked out.
+import ./color { Palette }
 import ./look { Attribute, Formatting, Look }
-import ./palette { Palette }
 
 pub data ParagraphStyle { name: Text, look: Look }
 pub data CharacterStyle { name: Text, formatting: Formatting }

@@ -1,10 +1,10 @@
 // Reads a house style sheet. README.md describes the format.
-import ./color
+import ./color { Palette }
 import ./document
 import ./inheritance
 import ./look { Attribute, Formatting }
-import ./palette { Palette }
 import ./sheet { CharacterStyle, ParagraphStyle, Sheet }
+import ./spelling
 
 pub data SheetError { line: Int, message: Text }
 
@@ -68,7 +68,7 @@ fn read_heading(line: Int, content: Str) -> Section? {
   (word, rest) = (try content[1..].strip_suffix("]")).trim().cut(' ')
   kind = try Kind.from_name(word)
   name = (rest else "").trim()
-  is_valid = if kind == :colors { name.is_empty() } else { palette.is_name(name) }
+  is_valid = if kind == :colors { name.is_empty() } else { spelling.is_name(name) }
   if is_valid { Section { line, kind, name } } else { none }
 }
 
@@ -76,7 +76,7 @@ fn read_palette(sections: [Section]) -> Palette {
   var house = Palette {}
   section = sections.first_where(section => section.kind == :colors) else return house
   for entry in section.entries {
-    if not palette.is_name(entry.key) or color.is_literal(entry.key) {
+    if not spelling.is_name(entry.key) or color.is_literal(entry.key) {
       fail error(entry.line, "\"{entry.key}\" can't be a color's name")
     }
 
@@ -116,8 +116,8 @@ fn read_style(section: Section, peers: [Section], colors: Palette) -> inheritanc
     } else {
       attribute = Attribute.from_name(entry.key)
         else fail error(entry.line, "expected font, size, weight, color or based on")
-      value = colors.parse(attribute, entry.value)
-        else fail error(entry.line, palette.complaint(attribute, entry.value))
+      value = spelling.parse(colors, attribute, entry.value)
+        else fail error(entry.line, spelling.complaint(attribute, entry.value))
       style.own.set(value)
     }
   }

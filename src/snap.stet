@@ -1,8 +1,9 @@
 // Changes near matches to house values, on request. This is the only code that changes a look.
+import ./color { Palette }
 import ./document { Document, Paragraph, Run }
 import ./look { Attribute, Look, Value }
 import ./near { Tolerance }
-import ./palette { Palette }
+import ./spelling
 
 pub type Request = everything | sizes | colors | only(Value)
 
@@ -12,7 +13,7 @@ pub Request is Shown {
       :everything => "all"
       :sizes => "sizes"
       :colors => "colors"
-      :only(value) => Palette {}.spell(value)
+      :only(value) => spelling.spell(Palette {}, value)
     }
   }
 }
@@ -25,7 +26,10 @@ pub Request is FromText {
       "all" => :everything
       "sizes" => :sizes
       "colors" => :colors
-      else => :only(try (Palette {}.parse(:size, text) else Palette {}.parse(:color, text)))
+      else => {
+        size = spelling.parse(Palette {}, :size, text)
+        :only(try (size else spelling.parse(Palette {}, :color, text)))
+      }
     }
   }
 }

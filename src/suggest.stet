@@ -2,6 +2,7 @@
 import ./document { Paragraph, Run }
 import ./look { Attribute, Formatting, Look, Value }
 import ./sheet { CharacterStyleId, ParagraphStyleId, Sheet }
+import ./spelling
 
 // The kind of a new style, and what it's based on.
 pub type Base = paragraph(ParagraphStyleId) | character(CharacterStyleId?)
@@ -188,7 +189,7 @@ fn describe(house: Sheet, exception: Exception) -> Text {
 }
 
 fn word_for(house: Sheet, value: Value) -> Text {
-  house.palette.spell(value) + if value is :size(_) { "pt" } else { "" }
+  spelling.spell(house.palette, value) + if value is :size(_) { "pt" } else { "" }
 }
 
 fn unused_name(wanted: Str, taken: Set<Text>) -> Text {

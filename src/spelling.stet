@@ -1,8 +1,6 @@
-// The house colors by name, and how values are spelled in copy, in style sheets and in reports.
-import ./color { Color }
+// How fonts, sizes, weights and colors are spelled in copy, in style sheets and in reports.
+import ./color { Palette }
 import ./look { Attribute, Points, TypeSize, Value, Weight }
-
-pub data Palette { colors: Map<Text, Color> = Map() }
 
 table WeightName | weight: Weight {
   thin           | 100
@@ -26,13 +24,14 @@ pub fn is_name(text: Str) -> Bool {
 // A # that's a word on its own was meant as a comment, and not as part of a font's name.
 fn has_comment(text: Str) -> Bool { text.split_in(ascii_set(" \t")).any(word => word == "#") }
 
-pub fn Palette.parse(self, attribute: Attribute, text: Str) -> Value? {
+pub fn parse(palette: Palette, attribute: Attribute, text: Str) -> Value? {
   match attribute {
     :font => if is_name(text) and not has_comment(text) { :font(text) } else { none }
     :size => :size(try TypeSize.of(try Points.read(text.trim_suffix("pt").trim_end())))
     :weight => :weight(try parse_weight(text))
-    :color =>
-      :color(if color.is_literal(text) { try color.parse(text) } else { try @colors.get(text) })
+    :color => :color(
+      if color.is_literal(text) { try color.parse(text) } else { try palette.colors.get(text) }
+    )
   }
 }
 
@@ -58,7 +57,7 @@ table expected(attribute: Attribute) -> Str {
 }
 
 // Uses a name wherever there's one for exactly this value.
-pub fn Palette.spell(self, value: Value) -> Text {
+pub fn spell(palette: Palette, value: Value) -> Text {
   match value {
     :font(font) => font
     :size(size) => size.text().without_trailing_zeros()
@@ -66,12 +65,6 @@ pub fn Palette.spell(self, value: Value) -> Text {
       named = WeightName.all.first_where(named => named.weight == weight) else return "{weight}"
       named.name
     }
-    :color(wanted) => {
-      for name, house_color in @colors {
-        if house_color == wanted { return name }
-      }
-
-      wanted.spelling()
-    }
+    :color(shade) => palette.name_of(shade) else shade.spelling()
   }
 }

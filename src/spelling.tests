@@ -1,3 +1,5 @@
+import ./color { Color }
+
 fn house() -> Palette {
   var colors = Map<Text, Color>()
   colors["Brand Red"] = :rgb(200, 16, 46)
@@ -6,7 +8,7 @@ fn house() -> Palette {
 }
 
 fn respelled(attribute: Attribute, text: Str) -> Text? {
-  house().spell(try house().parse(attribute, text))
+  spell(house(), try parse(house(), attribute, text))
 }
 
 test respelled {
@@ -45,7 +47,7 @@ test respelled {
 test "a value reads back as it was written" (value: Value) {
   is_refused =
     value is :font(name) and (not is_name(name) or " {name} ".replace("\t", " ").contains(" # "))
-  read_back = house().parse(value.attribute(), house().spell(value))
+  read_back = parse(house(), value.attribute(), spell(house(), value))
   expect if is_refused { read_back is none } else { read_back == value }
 }
 
