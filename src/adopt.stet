@@ -2,9 +2,9 @@
 import parallel
 import ./document { Document }
 import ./fit
-import ./report
 import ./sheet { Sheet }
 import ./sheet_reader
+import ./sheet_writer
 import ./suggest { Suggestion }
 
 // A sheet as it would be saved and as it reads, and the copies in its best styles.
@@ -27,7 +27,8 @@ pub fn adopt(house_text: Str, house: Sheet, offered: [Suggestion], copies: [Docu
 
 // `copies` are in the house's styles. Those keep their ids in the new sheet, since they come first.
 pub fn draft(house_text: Str, house: Sheet, adopted: [Suggestion], copies: [Document]) -> Draft {
-  sheet_text = with_sections(house_text, adopted.map(style => report.section(house, style)))
+  sections = adopted.map(style => sheet_writer.section(house, style))
+  sheet_text = sheet_writer.with_sections(house_text, sections)
 
   // The copies are fitted to what the saved text really says. Only a bug can fail these.
   styles = sheet_reader.parse(sheet_text) catch _ { panic("the new sheet can't be read") }
@@ -39,21 +40,6 @@ pub fn draft(house_text: Str, house: Sheet, adopted: [Suggestion], copies: [Docu
     adopted,
     copies: parallel.map(copies, original => fit.restyle_all(styles, original)),
   }
-}
-
-fn with_sections(house_text: Str, sections: [Text]) -> Text {
-  claim result.starts_with(house_text)
-  claim if sections.is_empty() { result == house_text }
-
-  if sections.is_empty() { return house_text }
-  is_ended = house_text.ends_with("\n") or house_text.ends_with("\r")
-  added = (if is_ended { "\n" } else { "\n\n" }) + sections.join("\n\n") + "\n"
-  house_text + added.replace("\n", first_ending(house_text))
-}
-
-fn first_ending(text: Str) -> Str {
-  rest = text[text.find_in(ascii_set("\r\n")) else text.size..]
-  if rest.starts_with("\r\n") { "\r\n" } else if rest.starts_with("\r") { "\r" } else { "\n" }
 }
 
 // The name of each style that the copies use. No adopted style shares its name with another style.

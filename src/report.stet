@@ -4,6 +4,7 @@ import ./look { Value }
 import ./near { NearMatch }
 import ./places { Places }
 import ./sheet { Sheet }
+import ./sheet_writer
 import ./spelling
 import ./suggest { Suggestion }
 
@@ -55,15 +56,5 @@ pub fn suggestion(
     out.add("\n# Its {value.attribute().name} is a near match, which you may want to snap instead.")
   }
 
-  out + "\n" + section(house, suggested)
-}
-
-pub fn section(house: Sheet, suggested: Suggestion) -> Text {
-  var out = "[{suggested.exception.base.kind()} {suggested.name}]"
-  if suggested.exception.base.style_name(house) is some(parent) { out.add("\nbased on = {parent}") }
-  for value in suggested.exception.formatting.values() {
-    out.add("\n{value.attribute().name} = {spelling.spell(house.palette, value)}")
-  }
-
-  out
+  out + "\n" + sheet_writer.section(house, suggested)
 }
