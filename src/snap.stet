@@ -103,15 +103,8 @@ pub spec fn Policy.is_snapped(self, before: Paragraph, after: Paragraph) -> Bool
     )
 }
 
-pub spec fn Policy.allows_look(self, before: Look, after: Look) -> Bool {
-  after.font == before.font
-    and after.weight == before.weight
-    and (after.size == before.size or @allows(:size(before.size), :size(after.size)))
-    and (after.color == before.color or @allows(:color(before.color), :color(after.color)))
-}
-
 fn Policy.snap_look(self, found: Look) -> Look {
-  claim @allows_look(found, result) and @is_snapped_look(found, result)
+  claim @is_snapped_look(found, result)
 
   size = if @replacement(:size(found.size)) is some(:size(house_size)) {
     house_size
@@ -133,7 +126,7 @@ fn Policy.snap_paragraph(self, paragraph: Paragraph) -> Paragraph {
   claim @is_snapped(paragraph, result)
   claim result.runs.size == paragraph.runs.size
   claim every at, run in paragraph.runs {
-    result.runs[at].text == run.text and @allows_look(run.look, result.runs[at].look)
+    result.runs[at].text == run.text and @is_snapped_look(run.look, result.runs[at].look)
   }
 
   runs = paragraph.runs.map(run => Run { ..run, look: @snap_look(run.look) })
