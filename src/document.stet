@@ -90,17 +90,32 @@ proof fn one_more(runs: [Run], run: Run) {
     }
 }
 
-// A run is in the last stretch so far, which is a new one unless the run before it looks the same.
-pub proof fn stretch_of(runs: [Run], at: Size) {
-  require at < runs.size
+// A stretch that follows one with another look adds just its own.
+proof fn one_more_stretch(runs: [Run], stretch: [Run]) {
+  require has_one_look(stretch), runs.last()?.look != stretch[0].look
 
-  claim stretch_looks(runs[..at + 1]).size
-    == stretch_looks(runs[..at]).size
-      + if at > 0 and runs[at - 1].look == runs[at].look { 0 } else { 1 }
-  claim stretch_looks(runs).get(stretch_looks(runs[..at + 1]).size - 1) == runs[at].look
+  claim stretch_looks(runs + stretch) == stretch_looks(runs) + [stretch[0].look]
 
-  earlier = runs[..runs.size - 1]
-  if at < earlier.size { stretch_of(earlier, at) }
+  shorter = stretch[..stretch.size - 1]
+  if shorter.size > 0 { one_more_stretch(runs, shorter) }
+  one_more(runs + shorter, stretch[stretch.size - 1])
+}
+
+proof fn stretch_by_stretch(stretches: [[Run]]) {
+  require every stretch in stretches { has_one_look(stretch) }
+  require every at in 1..stretches.size { stretches[at - 1][0].look != stretches[at][0].look }
+
+  claim stretch_looks(stretches.flat_map(runs => runs)) == stretches.map(runs => runs[0].look)
+
+  if stretches.size > 0 {
+    earlier = stretches[..stretches.size - 1]
+    stretch_by_stretch(earlier)
+    one_more_stretch(earlier.flat_map(runs => runs), stretches[earlier.size])
+  }
+}
+
+pub spec fn has_one_look(runs: [Run]) -> Bool {
+  runs.size > 0 and every run in runs { run.look == runs[0].look }
 }
 
 // The text is the same, and each letter before and after keeps the rule.
@@ -178,17 +193,16 @@ pub fn Paragraph.joined(self) -> Paragraph {
   Paragraph { ..self, runs }
 }
 
-// The first run of each stretch. Overrides are counted by stretch, so that the count doesn't depend
-// on how the copy was tagged.
-pub fn Paragraph.stretches(self) -> List<Run> {
-  claim result.map(run => run.look) == stretch_looks(@runs)
+// The runs of each stretch. Overrides are counted by stretch, so that the count doesn't depend on
+// how the copy was tagged.
+pub fn Paragraph.stretches(self) -> List<[Run]> {
+  claim result.flat_map(runs => runs) == @runs
+  claim every runs in result { has_one_look(runs) }
+  claim result.map(runs => runs[0].look) == stretch_looks(@runs)
 
-  var firsts = List<Run>()
-  for run in @runs {
-    if firsts.is_empty() or firsts[firsts.size - 1].look != run.look { firsts.push(run) }
-  }
-
-  firsts
+  stretches = @runs.chunks_by(run => run.look)
+  proof stretch_by_stretch(stretches)
+  stretches
 }
 
 // The manual formatting that a run needs on top of its styles.

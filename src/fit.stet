@@ -53,6 +53,8 @@ fn restyle(house: Sheet, paragraph: Paragraph) -> Paragraph {
 }
 
 fn best_paragraph_style(house: Sheet, paragraph: Paragraph) -> ParagraphStyleId {
+  require Int(paragraph.style) < house.paragraph_styles.size
+
   claim fit_rules.has_best_style(house, fit_rules.applied_style(paragraph), Paragraph {
     ..paragraph,
     style: result,
@@ -73,82 +75,57 @@ fn best_paragraph_style(house: Sheet, paragraph: Paragraph) -> ParagraphStyleId 
       or total_for(house, result, paragraph) < total_for(house, paragraph.style, paragraph)
   }
 
-  costs = stretch_costs(house, paragraph)
+  line = Line(house, paragraph)
+  own = paragraph.style  // With no <para> tag, this is the sheet's first.
 
-  // Snapping can leave two runs alike, and they mustn't count twice in a tie.
-  joined = paragraph.joined()
-  stretches = joined.runs.chunks_by(run => run.look)
-  var best = paragraph.style, fewest = total_cost(costs, paragraph.style)
-  var least = tally(house, paragraph.style, paragraph, costs)
-  for id: ParagraphStyleId, _ in house.paragraph_styles {
-    invariant fewest == total_for(house, best, paragraph)
-    invariant least.lost == lost_for(house, best, paragraph)
-    invariant least.styled == styled_for(house, best, paragraph)
-    invariant every other: ParagraphStyleId {
-      if Int(other) < Int(id) {
-        (fewest, least.lost, least.styled) <= rank(house, other, paragraph)
-      }
-    }
-
-    invariant best == paragraph.style
-      or (fewest, least.lost, least.styled) < rank(house, paragraph.style, paragraph)
-
-    needed = total_cost(costs, id)
-    wins_any_tie = best == paragraph.style and least == Tally {}
-    if needed > fewest or (needed == fewest and wins_any_tie) { continue }
-
-    counted = tally(house, id, paragraph, costs)
-    wins_tie = needed == fewest
-      and counted == least
-      and best != paragraph.style
-      and upheaval(house, id, stretches, costs) < upheaval(house, best, stretches, costs)
-    if needed < fewest or counted.is_below(least) or wins_tie {
-      best = id
-      fewest = needed
-      least = counted
-    }
+  // This is the order of preference. Each step chooses among the styles that are still level.
+  var level = line.with_fewest_overrides()
+  spec cheapest = level
+  if not paragraph.is_style_chosen {
+    // This only saves time: plain text is common, and hundreds of styles may be level for it.
+    if level.has(own) and line.lost_and_styled_characters(own) == (0, 0) { return own }
+    level = line.with_fewest_lost_then_styled_characters(level)
+    proof fit_rules.narrowing_suits(house, paragraph, cheapest, level)
   }
 
-  best
+  if level.has(own) { return own }
+
+  // In a full tie, this takes the earliest in the sheet.
+  level.min_by(style => line.character_style_changes(style)) else panic("some style is level")
 }
 
 spec fn total_for(house: Sheet, style: ParagraphStyleId, paragraph: Paragraph) -> Int {
   fit_rules.total(house, style, document.stretch_looks(paragraph.runs))
 }
 
-spec fn lost_for(house: Sheet, style: ParagraphStyleId, paragraph: Paragraph) -> Int {
-  claim result >= 0
-
-  if paragraph.is_style_chosen { 0 } else { fit_rules.lost(house, style, paragraph.runs) }
-}
-
-spec fn styled_for(house: Sheet, style: ParagraphStyleId, paragraph: Paragraph) -> Int {
-  claim result >= 0
-
-  if paragraph.is_style_chosen { 0 } else { fit_rules.left_styled(house, style, paragraph.runs) }
-}
-
-spec fn rank(house: Sheet, style: ParagraphStyleId, paragraph: Paragraph) -> (Int, Int, Int) {
-  (
-    total_for(house, style, paragraph),
-    lost_for(house, style, paragraph),
-    styled_for(house, style, paragraph),
-  )
-}
-
 // How many overrides a look needs under each paragraph style, if it has its best character style.
 type Costs = List<Int>
 
-fn stretch_costs(house: Sheet, paragraph: Paragraph) -> List<Costs> {
-  claim every costs in result { costs.size == house.paragraph_styles.size }
-  claim every id: ParagraphStyleId {
-    if Int(id) < house.paragraph_styles.size {
-      result.map(costs => costs[Int(id)])
-        == document.stretch_looks(paragraph.runs).map(wanted => fit_rules.fewest(house, id, wanted))
-    }
-  }
+// The runs all have one look, and the costs are that look's.
+type Stretch { runs: [Run], costs: Costs }
 
-  paragraph.stretches().map(run => look_costs(house, run.look))
+// A paragraph that's ready to be tried in each of the sheet's styles.
+type Line { house: read Sheet, paragraph: read Paragraph, stretches: List<Stretch> }
+  claim runs_of(@stretches) == @paragraph.runs
+  claim every stretch in @stretches { is_costed(@house, stretch) }
+  claim @stretches.map(stretch => stretch.runs[0].look) == document.stretch_looks(@paragraph.runs)
+
+spec fn runs_of(stretches: [Stretch]) -> [Run] { stretches.flat_map(stretch => stretch.runs) }
+
+spec fn is_costed(house: Sheet, stretch: Stretch) -> Bool {
+  document.has_one_look(stretch.runs)
+    and stretch.costs.size == house.paragraph_styles.size
+    and every id: ParagraphStyleId {
+      if Int(id) < stretch.costs.size {
+        stretch.costs[Int(id)] == fit_rules.fewest(house, id, stretch.runs[0].look)
+      }
+    }
+}
+
+fn Line.new(house: Sheet, paragraph: Paragraph) -> Line {
+  stretches =
+    paragraph.stretches().map(runs => Stretch { runs, costs: look_costs(house, runs[0].look) })
+  Line { house, paragraph, stretches }
 }
 
 // Paragraph styles that get the same attributes wrong cost the same. So the character styles are
@@ -160,6 +137,7 @@ fn look_costs(house: Sheet, wanted: Look) -> Costs {
   }
 
   var known: [Int?; 16] = [none; 16], costs = Costs()
+  costs.reserve(house.paragraph_styles.size)
   for id: ParagraphStyleId, style in house.paragraph_styles {
     invariant every below: Look {
       if known[below.mismatch(wanted)] is some(fewest) {
@@ -178,61 +156,136 @@ fn look_costs(house: Sheet, wanted: Look) -> Costs {
   costs
 }
 
-// How many overrides the paragraph needs in this style, if each stretch has its best character
-// style.
-fn total_cost(costs: [Costs], style: ParagraphStyleId) -> Int {
-  costs.sum(stretch => stretch[Int(style)])
+// Lists the paragraph styles in the sheet's order.
+fn Line.with_fewest_overrides(self) -> List<ParagraphStyleId> {
+  claim fit_rules.need_fewest_overrides(@house, @paragraph.runs, result)
+
+  var level = List<ParagraphStyleId>(), fewest = 0
+  level.reserve(@house.paragraph_styles.size)
+  for style: ParagraphStyleId, _ in @house.paragraph_styles {
+    invariant level.is_empty() == (Int(style) == 0)
+    invariant every kept in level {
+      Int(kept) < Int(style) and total_for(@house, kept, @paragraph) == fewest
+    }
+
+    invariant every other: ParagraphStyleId {
+      if Int(other) < Int(style) {
+        level.has(other) or fewest < total_for(@house, other, @paragraph)
+      }
+    }
+
+    keep_fewest(edit level, edit fewest, style, @overrides(style))
+  }
+
+  level
+}
+
+fn Line.with_fewest_lost_then_styled_characters(
+  self,
+  styles: [ParagraphStyleId],
+) -> List<ParagraphStyleId> {
+  proved require styles.size > 0
+
+  claim fit_rules.lose_and_style_fewest(@house, @paragraph.runs, styles, result)
+
+  var level = List<ParagraphStyleId>(), fewest = (0, 0)
+  level.reserve(styles.size)
+  for at, style in styles {
+    invariant level.is_empty() == (at == 0)
+    invariant every kept in level {
+      styles.has(kept) and fit_rules.lost_and_styled(@house, kept, @paragraph.runs) == fewest
+    }
+
+    invariant every other in styles[..at] {
+      level.has(other) or fewest < fit_rules.lost_and_styled(@house, other, @paragraph.runs)
+    }
+
+    keep_fewest(edit level, edit fewest, style, @lost_and_styled_characters(style))
+  }
+
+  level
+}
+
+// Weighs one more style against those that are level so far, which all have the count `fewest`.
+fn keep_fewest<Count: Ordered + Plain>(
+  edit level: List<ParagraphStyleId>,
+  edit fewest: Count,
+  style: ParagraphStyleId,
+  count: Count,
+) {
+  if level.is_empty() or count < fewest {
+    level.clear()
+    fewest = count
+  }
+
+  if count == fewest { level.push(style) }
+}
+
+// How many overrides the line needs in this style, if each stretch has its best character style.
+fn Line.overrides(self, style: ParagraphStyleId) -> Int {
+  proved require Int(style) < @house.paragraph_styles.size
+
+  claim result == total_for(@house, style, @paragraph)
+
+  prove @stretches.map(stretch => stretch.costs[Int(style)])
+    == document.stretch_looks(@paragraph.runs)
+      .map(wanted => fit_rules.fewest(@house, style, wanted))
+  @stretches.sum(stretch => stretch.costs[Int(style)])
 }
 
 // How many characters would lose their applied character style, and how many would be left in one.
-type Tally { lost: Int = 0, styled: Int = 0 }
+// Pairs are compared in that order. Counting both in one pass is quicker, and so is inlining it.
+inline fn Line.lost_and_styled_characters(self, style: ParagraphStyleId) -> (Int, Int) {
+  claim result == fit_rules.lost_and_styled(@house, style, @paragraph.runs)
 
-fn Tally.is_below(self, other: Tally) -> Bool { (@lost, @styled) < (other.lost, other.styled) }
+  var lost = 0, styled = 0
+  for index, stretch in @stretches {
+    invariant (lost, styled)
+      == fit_rules.lost_and_styled(@house, style, runs_of(@stretches[..index]))
 
-// Characters only have a say for a line with no <para> tag, so none are counted for any other.
-fn tally(house: Sheet, style: ParagraphStyleId, paragraph: Paragraph, costs: [Costs]) -> Tally {
-  proved require if Int(style) < house.paragraph_styles.size {
-    (every stretch in costs { Int(style) < stretch.size })
-      and costs.map(stretch => stretch[Int(style)]) == document.stretch_looks(paragraph.runs)
-        .map(wanted => fit_rules.fewest(house, style, wanted))
+    for at, run in stretch.runs {
+      invariant (lost, styled) == fit_rules.lost_and_styled(
+        @house,
+        style,
+        runs_of(@stretches[..index]) + stretch.runs[..at],
+      )
+
+      keeps_one = run.style is not none and stretch.fits(@house, style, run.style)
+      if run.style is not none and not keeps_one { lost += characters_in(run) }
+      if keeps_one or not stretch.fits(@house, style, none) { styled += characters_in(run) }
+    }
   }
 
-  claim result.lost == lost_for(house, style, paragraph)
-  claim result.styled == styled_for(house, style, paragraph)
+  (lost, styled)
+}
 
-  if paragraph.is_style_chosen { return Tally {} }
-
-  var lost = 0, styled = 0, stretch = 0
-  for at, run in paragraph.runs {
-    invariant lost == fit_rules.lost(house, style, paragraph.runs[..at])
-    invariant styled == fit_rules.left_styled(house, style, paragraph.runs[..at])
-    invariant stretch == max(0, document.stretch_looks(paragraph.runs[..at]).size - 1)
-
-    proof document.stretch_of(paragraph.runs, at)
-    if at > 0 and paragraph.runs[at - 1].look != run.look { stretch += 1 }
-    fewest = costs[stretch][Int(style)]
-    keeps_one = run.style is not none and cost(house, style, run.style, run.look) == fewest
-    if run.style is not none and not keeps_one { lost += characters_in(run) }
-    if keeps_one or cost(house, style, none, run.look) > fewest { styled += characters_in(run) }
+// How many runs would gain, lose or change their character style.
+fn Line.character_style_changes(self, style: ParagraphStyleId) -> Int {
+  var changes = 0
+  for stretch in @stretches {
+    for at, run in stretch.runs {
+      // Snapping can leave two runs alike, and they mustn't count twice.
+      is_repeat = at > 0 and stretch.runs[at - 1].style == run.style
+      if not is_repeat and not stretch.fits(@house, style, run.style) { changes += 1 }
+    }
   }
 
-  Tally { lost, styled }
+  changes
+}
+
+// Whether the character style fits as well as any, under this paragraph style.
+fn Stretch.fits(
+  self,
+  house: Sheet,
+  paragraph: ParagraphStyleId,
+  character: CharacterStyleId?,
+) -> Bool {
+  cost(house, paragraph, character, @runs[0].look) == @costs[Int(paragraph)]
 }
 
 // A blank line counts as one.
 fn characters_in(run: Run) -> Int {
   if run.text.is_empty() { 1 } else { run.text.char_count() }
-}
-
-// How many runs would change their character style. This settles a tie between two new paragraph
-// styles.
-fn upheaval(house: Sheet, style: ParagraphStyleId, stretches: [[Run]], costs: [Costs]) -> Int {
-  var changes = 0
-  for at, runs in stretches {
-    changes += runs.count(run => cost(house, style, run.style, run.look) > costs[at][Int(style)])
-  }
-
-  changes
 }
 
 // How many overrides it takes to get the look from these styles.

@@ -105,8 +105,8 @@ test "a character counts as one, however many bytes it has" {
 test "a stretch counts once, however many character styles it was tagged with" {
   styles = house()
   text = "<weight bold><size 9>a<char Strong>b</char>c</size></weight>"
-  costs = stretch_costs(styles, copy_reader.parse(styles, text).paragraphs[0])
-  expect total_cost(costs, styles.default_style()) == 1
+  paragraph = copy_reader.parse(styles, text).paragraphs[0]
+  expect Line(styles, paragraph).overrides(styles.default_style()) == 1
 }
 
 test "runs that end up alike are joined" {

@@ -148,6 +148,62 @@ pub spec fn suits_if_untagged(house: Sheet, before: Paragraph, style: ParagraphS
     }
 }
 
+// These are just the paragraph styles that need the fewest overrides.
+pub spec fn need_fewest_overrides(house: Sheet, runs: [Run], styles: [ParagraphStyleId]) -> Bool {
+  stretches = document.stretch_looks(runs)
+  first = styles.first() else return false
+  (every style in styles {
+    Int(style) < house.paragraph_styles.size
+      and total(house, style, stretches) == total(house, first, stretches)
+  })
+    and every other: ParagraphStyleId {
+      if Int(other) < house.paragraph_styles.size and not styles.has(other) {
+        total(house, first, stretches) < total(house, other, stretches)
+      }
+    }
+}
+
+pub spec fn lost_and_styled(house: Sheet, style: ParagraphStyleId, runs: [Run]) -> (Int, Int) {
+  claim result.0 >= 0 and result.1 >= 0
+
+  (lost(house, style, runs), left_styled(house, style, runs))
+}
+
+// These are just the candidates where the fewest characters lose a style, and then are left in one.
+pub spec fn lose_and_style_fewest(
+  house: Sheet,
+  runs: [Run],
+  candidates: [ParagraphStyleId],
+  styles: [ParagraphStyleId],
+) -> Bool {
+  first = styles.first() else return false
+  least = lost_and_styled(house, first, runs)
+  (every style in styles {
+    candidates.has(style) and lost_and_styled(house, style, runs) == least
+  })
+    and every other in candidates {
+      styles.has(other) or least < lost_and_styled(house, other, runs)
+    }
+}
+
+// Any style that's left after those two steps will do, but the line's own has to win if it's left.
+pub proof fn narrowing_suits(
+  house: Sheet,
+  before: Paragraph,
+  cheapest: [ParagraphStyleId],
+  level: [ParagraphStyleId],
+) {
+  require need_fewest_overrides(house, before.runs, cheapest)
+  require lose_and_style_fewest(house, before.runs, cheapest, level)
+  require Int(before.style) < house.paragraph_styles.size
+
+  claim every style in level {
+    if style == before.style or not level.has(before.style) {
+      suits_if_untagged(house, before, style)
+    }
+  }
+}
+
 // A letter's character style fits best under the paragraph style that was chosen, and the applied
 // one only gives way to one that's strictly better.
 pub spec fn is_well_styled(

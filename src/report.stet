@@ -14,7 +14,7 @@ pub fn summary(house: Sheet, original: [Paragraph], cleaned: [Paragraph]) -> Tex
 
 // A stretch that's tagged in several ways counts as its most cluttered run.
 pub fn override_count(house: Sheet, counted: [Paragraph]) -> Int {
-  counted.sum(paragraph => paragraph.runs.chunks_by(run => run.look).sum(stretch => {
+  counted.sum(paragraph => paragraph.stretches().sum(stretch => {
     counts = stretch.map(run => run.overrides(house, paragraph.style).count())
     counts.max() else panic("a stretch has a run")
   }))

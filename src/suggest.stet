@@ -82,8 +82,8 @@ fn recurring(house: Sheet, cleaned: [Paragraph], min_uses: Int) -> List<(Excepti
 
   var stretches = List<Use>()
   for index, paragraph in cleaned {
-    stretches += paragraph.stretches().filter_map(run => {
-      stretch_use(house, paragraph.style, plain_looks[index], run, index + 1)
+    stretches += paragraph.stretches().filter_map(runs => {
+      stretch_use(house, paragraph.style, plain_looks[index], runs[0], index + 1)
     })
   }
 
@@ -168,8 +168,8 @@ fn paragraph_use(house: Sheet, paragraph: Paragraph, line: Int) -> Use? {
   stretches = paragraph.stretches()
   for attribute in Attribute.all {
     overrides = stretches
-      .filter(run => house.set_by(run.style).get(attribute) is none)
-      .map(run => run.overrides(house, paragraph.style).get(attribute))
+      .filter(runs => house.set_by(runs[0].style).get(attribute) is none)
+      .map(runs => runs[0].overrides(house, paragraph.style).get(attribute))
     if overrides is [some(value), ..] and overrides.all(other => other == value) {
       formatting.set(value)
     }
