@@ -20,12 +20,12 @@ pub spec fn spares_report(out: Path?) -> Bool {
   }
 }
 
-// They shared no mark, or a closer look told them apart.
+// They didn't resemble each other, or a closer look told them apart.
 pub spec fn are_different_files(first: Path, second: Path) -> Bool {
   identity.compare(first, second, _) returned :apart
     or any identity.identify(path, _) returned one {
       path == first and any identity.identify(other_path, _) returned other {
-        other_path == second and one.place != other.place and one.file != other.file
+        other_path == second and not one.resembles(other)
       }
     }
 }
@@ -44,7 +44,7 @@ pub spec fn is_clear_of_messages(file: Path) -> Bool {
     or any io.stat(path) returned found { path == standard_error and found?.kind != :file }
 }
 
-// Two new names that differ only in case are left to is_saved_already.
+// Two new names that differ only in case are left to Targets.protect_earlier_outputs.
 pub spec fn differ_if_case_matters(one: Output, other: Output) -> Bool {
   are_different_files(destination(one.path), destination(other.path))
     or identity.compare(destination(one.path), destination(other.path), _) returned :depends_on_case

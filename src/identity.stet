@@ -5,27 +5,30 @@ import io
 import system
 import unicode
 
-// A file or a folder that exists, and some names below it.
-pub data Mark { device: Int, inode: Int, names: List<Text> = [] }
-
-// Two paths that stand for one file share a mark, so the paths of a whole campaign can be compared
-// without trying every pair. `place` is a folder and the names below it, in any case, which outlast
-// a save. `file` is what's there now, which a hard link shares. If either can't be found, the other
-// stands in for it.
-//
-// A shared mark is only a reason to ask `compare`, since a disk hands out old inode numbers again.
-pub data Identity { place: Mark, file: Mark }
+// How to take a path. Once the folder `new` is made, new/../ad starts to lead to `ad`.
+pub type View = as_things_are | once_folders_are_made
 
 // If two names differ only in case, it takes a file to show whether the disk tells them apart.
 pub type Verdict = same | apart | depends_on_case
 
-// Where a path leads. `path` goes there through no link.
-type Place { mark: Mark, path: Path }
+pub type FileVerdict = same_file | different_files | first_is_missing
+
+// A file or a folder that exists. A hard link shares its id, and a save may give it a new one.
+type FileId { device: Int, inode: Int }
+
+// Where a path leads: the last folder on the way that exists, and the names below it. A place
+// outlasts a save, and needn't have a file in it.
+type Place { base: FileId, names: List<Text> = [] }
+
+// A place, and a path that goes there through no link.
+type Route { place: Place, path: Path }
+
+// Where a path led when it was looked at, ignoring case, and the file that was there.
+pub type Identity { place: Place, file: FileId? }
 
 const max_links = 40  // Linux takes any more for a loop.
 
-// If folders are about to be made, a path such as new/../ad may start to lead somewhere.
-pub fn identify(path: Path, makes_folders: Bool) -> Identity {
+pub fn identify(path: Path, view: View) -> Identity {
   claim never uses files except [files.read]
 
   // Where there's a file already, the system has the last word.
@@ -33,54 +36,97 @@ pub fn identify(path: Path, makes_folders: Bool) -> Identity {
     any io.stat(asked) returned found {
       asked == path
         and (if found is some(file) {
-          result.file == Mark { device: file.device, inode: file.inode }
+          result.file == FileId { device: file.device, inode: file.inode }
         })
     }
   }
 
-  place = place_of(path, makes_folders)
-  file = io.stat(path) else io.stat(place.path)
-  mark = place.mark.in_any_case()
-  Identity { place: mark, file: if file is some(found) { mark_of(found) } else { mark } }
+  route = route_of(path, view)
+  file = io.stat(path) else io.stat(route.path)
+  Identity { place: route.place.in_any_case(), file: file.map(found => id_of(found)) }
+}
+
+// This is true of any two paths that stand for one file. But it's only a reason to ask `compare`,
+// since case may matter, and a disk hands out old inode numbers again.
+pub spec fn Identity.resembles(self, other: Identity) -> Bool {
+  @place == other.place or (@file is not none and @file == other.file)
+}
+
+// Whether the path has a file now, and didn't have that one earlier.
+pub fn Identity.has_new_file_since(self, earlier: Identity) -> Bool {
+  @file is not none and @file != earlier.file
+}
+
+// Finds which of many paths resemble another, so that a campaign needn't compare every pair.
+pub type Index {
+  pub readonly identities: List<Identity> = [],
+  by_place: Map<Place, List<Size>> = Map(),
+  by_file: Map<FileId, List<Size>> = Map(),
+}
+  claim every at, known in @identities {
+    (@by_place.get(known.place) is some(listed) and listed.has(at))
+      and (if known.file is some(file) { @by_file.get(file) is some(sharing) and sharing.has(at) })
+  }
+
+pub fn Index.new() -> Index { Index {} }
+
+pub fn Index.add(edit self, found: Identity) {
+  claim @identities == old @identities + [found]
+
+  at = @identities.size
+  @by_place.get_or_insert(found.place, []).push(at)
+  if found.file is some(file) { @by_file.get_or_insert(file, []).push(at) }
+  @identities.push(found)
+}
+
+// The positions of the identities that resemble this one. Those in the same place come first.
+pub fn Index.lookalikes(self, found: Identity) -> List<Size> {
+  claim every at, known in @identities {
+    if known.resembles(found) { result.has(at) }
+  }
+
+  in_its_place = @by_place.get(found.place) else []
+  file = found.file else return in_its_place
+  in_its_place + (@by_file.get(file) else [])
 }
 
 // Looks at both paths afresh. The verdict only depends on case if the first has no file.
-pub fn compare(first: Path, second: Path, makes_folders: Bool) -> Verdict {
+pub fn compare(first: Path, second: Path, view: View) -> Verdict {
   claim never uses files except [files.read]
 
   // Paths that lead to one place are never apart, whichever files come and go there.
   claim if succeeds and result != :same {
-    any place_of(path, _) returned one {
-      path == first and any place_of(other_path, _) returned other {
-        other_path == second and one.mark != other.mark
+    any route_of(path, _) returned one {
+      path == first and any route_of(other_path, _) returned other {
+        other_path == second and one.place != other.place
       }
     }
   }
 
   // Nor are two that the system says have the same file.
   claim if succeeds and result != :same {
-    any have_one_file(one, other) returned found {
-      one == first and other == second and found != true
+    any compare_files(one, other) returned found {
+      one == first and other == second and found != :same_file
     }
   }
 
-  one = place_of(first, makes_folders)
-  other = place_of(second, makes_folders)
-  if one.mark == other.mark or have_one_file(one.path, other.path) == true { return :same }
+  one = route_of(first, view)
+  other = route_of(second, view)
+  if one.place == other.place or compare_files(one.path, other.path) == :same_file { return :same }
 
   // Following links doesn't find a pipe, or a stream's file that has lost its name.
-  match have_one_file(first, second) {
-    some(true) => :same
-    none if one.mark.in_any_case() == other.mark.in_any_case() => :depends_on_case
-    else => :apart
+  match compare_files(first, second) {
+    :same_file => :same
+    :first_is_missing if one.place.in_any_case() == other.place.in_any_case() => :depends_on_case
+    :first_is_missing | :different_files => :apart
   }
 }
 
-// Returns none if the first path has no file. Unlike io.is_same_file, this looks again if that file
+// Goes only by the files that are there now. Unlike io.is_same_file, this looks again if the first
 // changes between the looks at the two paths.
-pub fn have_one_file(first: Path, second: Path) -> Bool? {
-  claim if succeeds and result is none { io.stat(first) returned none }
-  claim if succeeds and result == false {
+pub fn compare_files(first: Path, second: Path) -> FileVerdict {
+  claim if succeeds and result == :first_is_missing { io.stat(first) returned none }
+  claim if succeeds and result == :different_files {
     any io.stat(path) returned one {
       path == first and any io.stat(other_path) returned other {
         other_path == second and (one?.device != other?.device or one?.inode != other?.inode)
@@ -89,30 +135,33 @@ pub fn have_one_file(first: Path, second: Path) -> Bool? {
   }
 
   loop {
-    one = try io.stat(first)
+    one = io.stat(first) else return :first_is_missing
     other = io.stat(second)
     if io.stat(first) == one {
-      return other is some(found) and mark_of(found) == mark_of(one)
+      is_same = other is some(found) and id_of(found) == id_of(one)
+      return if is_same { :same_file } else { :different_files }
     }
   }
 }
 
 // A path to the place that this one leads to now, which still leads there if a link is replaced.
-pub fn without_links(path: Path) -> Path { place_of(path, false).path }
+pub fn without_links(path: Path) -> Path { route_of(path, :as_things_are).path }
 
-fn mark_of(found: io.Stat) -> Mark { Mark { device: found.device, inode: found.inode } }
+fn id_of(found: io.Stat) -> FileId { FileId { device: found.device, inode: found.inode } }
 
-fn Mark.in_any_case(self) -> Mark {
-  Mark { ..self, names: @names.map(name => unicode.name_key(name)) }
+fn Place.in_any_case(self) -> Place {
+  Place { ..self, names: @names.map(name => unicode.name_key(name)) }
 }
 
-fn place_of(path: Path, makes_folders: Bool) -> Place {
-  // A stream's file may be in a folder that this user can't look into.
-  follow(path, makes_folders) catch e { Place { mark: mark_of(io.stat(path) else fail e), path } }
+fn route_of(path: Path, view: View) -> Route {
+  // A stream's file may be in a folder that this user can't look into. It's then its own base.
+  follow(path, view) catch e {
+    Route { place: Place { base: id_of(io.stat(path) else fail e) }, path }
+  }
 }
 
 // Follows the path a name at a time, and through every link, as far as there are folders.
-fn follow(path: Path, makes_folders: Bool) -> Place {
+fn follow(path: Path, view: View) -> Route {
   var reached = start_of(path.display(), "."), ahead = last_first(path.display())
   var folder = io.stat(to_examine(reached)) else fail io.error(path, :missing)
   var names = List<Text>(), links = 0
@@ -121,7 +170,11 @@ fn follow(path: Path, makes_folders: Bool) -> Place {
     if name is "" | "." {
       continue
     } else if not names.is_empty() {
-      if name == ".." and makes_folders { _ = names.pop() } else { names.push(name) }
+      if name == ".." and view == :once_folders_are_made {
+        _ = names.pop()
+      } else {
+        names.push(name)
+      }
     } else if link_target(next) is some(target) {
       links += 1
       if links > max_links { fail io.error(path, :invalid) }
@@ -144,7 +197,10 @@ fn follow(path: Path, makes_folders: Bool) -> Place {
     }
   }
 
-  Place { path: to_examine(([reached] + names).join("/")), mark: Mark { ..mark_of(folder), names } }
+  Route {
+    path: to_examine(([reached] + names).join("/")),
+    place: Place { base: id_of(folder), names },
+  }
 }
 
 // Returns none if there's no link there, or one that only the system may follow, as in /proc.

@@ -18,13 +18,13 @@ fn set_up() {
   link("/here/clean/ad", "absolute")
 }
 
-fn share_a_mark(first: Path, second: Path, makes_folders: Bool) -> Bool {
-  one = identify(first, makes_folders)
-  other = identify(second, makes_folders)
-  one.place == other.place or one.file == other.file
+fn are_lookalikes(first: Path, second: Path, view: View) -> Bool {
+  var index = Index()
+  index.add(identify(first, view))
+  index.lookalikes(identify(second, view)).has(0)
 }
 
-test "two paths share a mark, and are the same, just when they'll lead to one file" {
+test "two paths resemble each other, and are the same, just when they'll lead to one file" {
   set_up()
   files: List<List<Text>> = [
     ["ad", "./ad", "/here/ad", "link", "hard-link", "spring/../ad", "clean/../ad", "clean/../link"],
@@ -39,8 +39,9 @@ test "two paths share a mark, and are the same, just when they'll lead to one fi
     for name in names {
       for other in files.flat_map(each => each) {
         (first, second) = (to_examine(name), to_examine(other))
-        expect share_a_mark(first, second, true) == names.has(other)
-        expect compare(first, second, true) == if names.has(other) { :same } else { :apart }
+        expect are_lookalikes(first, second, :once_folders_are_made) == names.has(other)
+        expect compare(first, second, :once_folders_are_made)
+          == if names.has(other) { :same } else { :apart }
       }
     }
   }
@@ -49,25 +50,37 @@ test "two paths share a mark, and are the same, just when they'll lead to one fi
 test "a path that will never lead to a file isn't taken for it" {
   set_up()
   path = to_examine(each("clean/../ad", "ad/", "ad/.", "link/"))
-  expect not share_a_mark(path, "ad", false) and compare("ad", path, false) == :apart
+  expect not are_lookalikes(path, "ad", :as_things_are)
+  expect compare("ad", path, :as_things_are) == :apart
 }
 
 test "a path keeps its place while its file is saved anew, or is missing" {
   set_up()
   path = to_examine(each("ad", "link", "spring/../ad"))
-  before = identify(path, false).place
+  before = identify(path, :as_things_are).place
   if each(true, false) { io.save("ad", "b") } else { io.remove("ad") }
-  expect identify("ad", false).place == before and compare("ad", path, false) == :same
+  expect identify("ad", :as_things_are).place == before
+  expect compare("ad", path, :as_things_are) == :same
 }
 
 test "the disk decides whether case matters, if there's a file to show it" {
   Fs.ignores_case = each(true, false)
-  expect share_a_mark("café", "CAFÉ", false) and compare("café", "CAFÉ", false) == :depends_on_case
+  expect are_lookalikes("café", "CAFÉ", :as_things_are)
+  expect compare("café", "CAFÉ", :as_things_are) == :depends_on_case
   io.save("café", "a")
-  expect compare("café", "CAFÉ", false) == if Fs.ignores_case { :same } else { :apart }
+  expect compare("café", "CAFÉ", :as_things_are) == if Fs.ignores_case { :same } else { :apart }
 }
 
 test "a link that will lead back to itself is refused" {
   link("clean/../loop", "loop")
-  expect identify("loop", true) fails io.Error { reason: :invalid, .. }
+  expect identify("loop", :once_folders_are_made) fails io.Error { reason: :invalid, .. }
+}
+
+test "a path has a new file once it's saved, and not while it's missing or left alone" {
+  missing = identify("ad", :as_things_are)
+  expect not identify("ad", :as_things_are).has_new_file_since(missing)
+  io.save("ad", "a")
+  saved = identify("ad", :as_things_are)
+  expect saved.has_new_file_since(missing) and not missing.has_new_file_since(saved)
+  expect not identify("ad", :as_things_are).has_new_file_since(saved)
 }

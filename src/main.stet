@@ -160,14 +160,7 @@ fn run(options: Options) {
       }
     }
 
-    is_taken = overwrite_guard.is_saved_already(output, outputs[..at], targets) catch e {
-      fail plan.unwritable(output, e)
-    }
-
-    if is_taken {
-      fail failure(:output_lost, "{output.label} would overwrite an earlier output")
-    }
-
+    targets.protect_earlier_outputs(at)
     saving.make(output, cleaned) catch e { fail plan.unwritable(output, e) }
   }
 

@@ -2,17 +2,17 @@
 import io
 import ./failures { failure }
 import ./file_rules
-import ./identity { Identity, Mark }
+import ./identity { View }
 import ./plan { Output, destination }
 import ./stderr_guard
 
-// The outputs, each listed under the marks that its path had.
-pub type Targets { makes_folders: Bool, by_mark: Map<Mark, List<Output>> = Map() }
+// The outputs, and where each of them led. They have the same positions in the index.
+pub type Targets { outputs: [Output], view: View, index: identity.Index }
 
 // Finds which file each output would be. No two may be the same.
 pub fn locate(outputs: [Output]) -> Targets {
   claim if succeeds {
-    every output in outputs { is_located(output, result) }
+    result.outputs == outputs and are_indexed(outputs, result.index)
   }
 
   claim if succeeds {
@@ -21,95 +21,91 @@ pub fn locate(outputs: [Output]) -> Targets {
     }
   }
 
-  var targets = Targets { makes_folders: outputs.any(output => output.content is :folder) }
+  makes_folder = outputs.any(output => output.content is :folder)
+  view: View = if makes_folder { :once_folders_are_made } else { :as_things_are }
+  var index = identity.Index()
   for at, output in outputs {
-    invariant every done in outputs[..at] { is_located(done, targets) }
-
-    invariant every index, done in outputs[..at] {
-      every other in outputs[..index] { file_rules.differ_if_case_matters(other, done) }
+    invariant are_indexed(outputs[..at], index)
+    invariant every position, done in outputs[..at] {
+      every other in outputs[..position] { file_rules.differ_if_case_matters(other, done) }
     }
 
-    targets.add(output) catch io.Error(e) { fail plan.unwritable(output, e) }
+    found = identify_unique(output, outputs[..at], index, view) catch io.Error(e) {
+      fail plan.unwritable(output, e)
+    }
+
+    index.add(found)
   }
 
-  targets
+  Targets { outputs, view, index }
 }
 
-spec fn is_located(output: Output, targets: Targets) -> Bool {
-  any identity.identify(path, _) returned found {
-    path == destination(output.path)
-      and targets.marked(found.place).has(output)
-      and targets.marked(found.file).has(output)
-  }
-}
-
-fn Targets.add(edit self, output: Output) {
-  claim if succeeds {
+spec fn are_indexed(outputs: [Output], index: identity.Index) -> Bool {
+  index.identities.size == outputs.size and every at, output in outputs {
     any identity.identify(path, _) returned found {
-      path == destination(output.path)
-        and (every other in (old self).marked(found.place) {
-          file_rules.differ_if_case_matters(other, output)
-        })
-        and (every other in (old self).marked(found.file) {
-          file_rules.differ_if_case_matters(other, output)
-        })
-        and @marked(found.place).has(output)
-        and @marked(found.file).has(output)
+      path == destination(output.path) and found == index.identities[at]
     }
   }
+}
 
-  claim every mark: Mark {
-    every other in (old self).marked(mark) { @marked(mark).has(other) }
+// Refuses an output that would be the same file as an earlier one. The index has just those.
+fn identify_unique(
+  output: Output,
+  earlier: [Output],
+  index: identity.Index,
+  view: View,
+) -> identity.Identity {
+  proved require index.identities.size == earlier.size
+
+  claim if succeeds {
+    (any identity.identify(path, _) returned found {
+      path == destination(output.path) and found == result
+    })
+      and every at, known in index.identities {
+        if known.resembles(result) { file_rules.differ_if_case_matters(earlier[at], output) }
+      }
   }
 
   path = destination(output.path)
-  found = identity.identify(path, @makes_folders)
-  suspects = @suspects(found)
-  for at, other in suspects {
-    invariant every done in suspects[..at] { file_rules.differ_if_case_matters(done, output) }
+  found = identity.identify(path, view)
+  suspects = index.lookalikes(found)
+  for tried, at in suspects {
+    invariant every done in suspects[..tried] {
+      done < earlier.size and file_rules.differ_if_case_matters(earlier[done], output)
+    }
 
-    if identity.compare(destination(other.path), path, @makes_folders) == :same {
-      fail failure(:bad_argument, "{other.label} and {output.label} would be one file")
+    if identity.compare(destination(earlier[at].path), path, view) == :same {
+      fail failure(:bad_argument, "{earlier[at].label} and {output.label} would be one file")
     }
   }
 
-  @by_mark.get_or_insert(found.place, []).push(output)
-  @by_mark.get_or_insert(found.file, []).push(output)
+  found
 }
 
-fn Targets.marked(self, mark: Mark) -> List<Output> { @by_mark.get(mark) else [] }
-
-fn Targets.suspects(self, found: Identity) -> List<Output> {
-  claim every output in @marked(found.place) { result.has(output) }
-  claim every output in @marked(found.file) { result.has(output) }
-
-  @marked(found.place) + @marked(found.file)
-}
-
+// The output that would overwrite this input, if there's one.
 pub fn Targets.overwriter(self, input: Path) -> Output? {
-  claim if succeeds and result is none { is_cleared(input, self) }
+  claim if succeeds and result is none {
+    any identity.identify(path, _) returned found {
+      path == input and every at, known in @index.identities {
+        if known.resembles(found) {
+          at < @outputs.size and file_rules.spares_input(@outputs[at].path, input)
+        }
+      }
+    }
+  }
 
-  suspects = @suspects(identity.identify(input, @makes_folders))
-  for at, output in suspects {
-    invariant every done in suspects[..at] { file_rules.spares_input(done.path, input) }
+  suspects = @index.lookalikes(identity.identify(input, @view))
+  for tried, at in suspects {
+    invariant every done in suspects[..tried] {
+      done < @outputs.size and file_rules.spares_input(@outputs[done].path, input)
+    }
 
+    output = @outputs[at]
     if output.path is none and io.stat(destination(none))?.kind != :file { continue }
-    if identity.compare(input, destination(output.path), @makes_folders) != :apart { return output }
+    if identity.compare(input, destination(output.path), @view) != :apart { return output }
   }
 
   none
-}
-
-spec fn is_cleared(input: Path, targets: Targets) -> Bool {
-  any identity.identify(path, _) returned found {
-    path == input
-      and (every output in targets.marked(found.place) {
-        file_rules.spares_input(output.path, input)
-      })
-      and (every output in targets.marked(found.file) {
-        file_rules.spares_input(output.path, input)
-      })
-  }
 }
 
 pub fn refuse_to_overwrite(culprit: Output?) {
@@ -145,12 +141,22 @@ pub fn check_again(inputs: [Path], outputs: [Output]) -> Targets {
   targets
 }
 
-// A disk that ignores case can take two new names for one file, which only shows once it's there.
-pub fn is_saved_already(output: Output, earlier: [Output], targets: Targets) -> Bool {
-  path = destination(output.path)
-  file = identity.identify(path, false).file
-  has_appeared =
-    file.names.is_empty() and targets.marked(file).all(other => other.content != output.content)
-  has_appeared
-    and earlier.any(other => identity.have_one_file(path, destination(other.path)) == true)
+// Call this just before the output at this position is saved. A disk that ignores case can take two
+// new names for one file, which only shows once the first of them has been saved.
+pub fn Targets.protect_earlier_outputs(self, at: Size) {
+  output = @outputs[at]
+  is_taken = @is_saved_already(at) catch e { fail plan.unwritable(output, e) }
+  if is_taken {
+    fail failure(:output_lost, "{output.label} would overwrite an earlier output")
+  }
+}
+
+fn Targets.is_saved_already(self, at: Size) -> Bool {
+  path = destination(@outputs[at].path)
+
+  // `locate` has dealt with any file that was there at the time. Comparing that with every earlier
+  // output again would make a large campaign very slow to redo.
+  now = identity.identify(path, :as_things_are)
+  if not now.has_new_file_since(@index.identities[at]) { return false }
+  @outputs[..at].any(other => identity.compare_files(path, destination(other.path)) == :same_file)
 }
