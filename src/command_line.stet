@@ -1,7 +1,9 @@
 // The options. Their comments are what --help prints.
 import cli
+import ./clean { Settings }
 import ./color { Percentage }
 import ./look { Points }
+import ./near { Tolerance }
 import ./snap { Request }
 
 // Replaces manual formatting in tagged copy with named styles, without changing how it looks.
@@ -32,4 +34,16 @@ pub Options is cli.Cli {
   size_within as "--size-within POINTS",
   color_within as "--color-within PERCENT",
   suggest_at as "--suggest-at USES"
+}
+
+// The sheet, and then each copy.
+pub fn Options.inputs(self) -> List<cli.File> { [@styles] + @files }
+
+pub fn Options.settings(self) -> Settings {
+  Settings {
+    tolerance: Tolerance { size: @size_within, color: @color_within },
+    snap: @snap,
+    suggest_at: @suggest_at,
+    adopts: @adopt is not none,
+  }
 }

@@ -1,16 +1,88 @@
 // Keeps an output from overwriting an input, or another output.
 import io
-import ./failures { failure }
+import ./failures { Failure, failure }
 import ./file_rules
 import ./identity { View }
 import ./plan { Output, destination }
-import ./stderr_guard
+
+// What the paths showed at one moment. A run takes one survey before it reads, and another before
+// it saves. A survey holds its complaints back, so that the run can make them in the right order.
+pub type Survey = bad_outputs(Failure) | located(Targets, findings: List<Finding>)
+
+// What would become of one input.
+pub type Finding = safe | overwritten(Failure) | unknown(Failure)
 
 // The outputs, and where each of them led. They have the same positions in the index.
-pub type Targets { outputs: [Output], view: View, index: identity.Index }
+pub type Targets { pub readonly outputs: [Output], view: View, index: identity.Index }
+
+// The places that the inputs' links lead to now. They stay guarded even if an editor's save
+// replaces a link. An input that can't be followed is left out, and is complained of when it's
+// read.
+pub fn originals(inputs: [Path]) -> List<Path> {
+  inputs.filter_map(input => some(identity.without_links(input)) catch _ { none })
+}
+
+pub fn survey(inputs: [Path], outputs: [Output]) -> Survey {
+  claim if result is :located(targets, findings) {
+    targets.outputs == outputs
+      and locate(outputs) returned _
+      and findings.size == inputs.size
+      and every at, input in inputs {
+        if findings[at] is :safe { all_spare(outputs, input) }
+      }
+  }
+
+  targets = locate(outputs) catch e { return :bad_outputs(e) }
+  var findings = List<Finding>()
+  for at, input in inputs {
+    invariant findings.size == at and every done, finding in findings {
+      if finding is :safe { all_spare(outputs, inputs[done]) }
+    }
+
+    finding = targets.examine(input) catch e {
+      :unknown(failure(:output_lost, "can't tell if an output is an input: {e.unquoted()}"))
+    }
+
+    findings.push(finding)
+  }
+
+  :located(targets, findings)
+}
+
+spec fn all_spare(outputs: [Output], input: Path) -> Bool {
+  every output in outputs { file_rules.spares_input(output.path, input) }
+}
+
+// Refuses the run if it's known to be unsafe for the input at this position, or for its outputs.
+pub fn Survey.refuse_known_harm(self, at: Size) {
+  match self {
+    :bad_outputs(refusal) => fail refusal
+    :located(_, findings) => if findings[at] is :overwritten(refusal) { fail refusal }
+  }
+}
+
+// Refuses the run unless all of it is known to be safe.
+pub fn Survey.approve(take self) -> Targets {
+  claim if succeeds {
+    old self is :located(targets, findings)
+      and result.outputs == targets.outputs
+      and every finding in findings { finding is :safe }
+  }
+
+  match take self {
+    :bad_outputs(refusal) => fail refusal
+    :located(targets, findings) => {
+      for finding in findings {
+        if finding is :overwritten(refusal) | :unknown(refusal) { fail refusal }
+      }
+
+      targets
+    }
+  }
+}
 
 // Finds which file each output would be. No two may be the same.
-pub fn locate(outputs: [Output]) -> Targets {
+fn locate(outputs: [Output]) -> Targets {
   claim if succeeds {
     result.outputs == outputs and are_indexed(outputs, result.index)
   }
@@ -82,9 +154,9 @@ fn identify_unique(
   found
 }
 
-// The output that would overwrite this input, if there's one.
-pub fn Targets.overwriter(self, input: Path) -> Output? {
-  claim if succeeds and result is none {
+// Finds whether some output would overwrite this input.
+fn Targets.examine(self, input: Path) -> Finding {
+  claim if succeeds and result is :safe {
     any identity.identify(path, _) returned found {
       path == input and every at, known in @index.identities {
         if known.resembles(found) {
@@ -102,43 +174,12 @@ pub fn Targets.overwriter(self, input: Path) -> Output? {
 
     output = @outputs[at]
     if output.path is none and io.stat(destination(none))?.kind != :file { continue }
-    if identity.compare(input, destination(output.path), @view) != :apart { return output }
-  }
-
-  none
-}
-
-pub fn refuse_to_overwrite(culprit: Output?) {
-  if culprit is some(output) {
-    fail failure(:bad_argument, "{output.label} would overwrite an input")
-  }
-}
-
-// Refuses the run if an output would now be another output, an input or the report's file.
-pub fn check_again(inputs: [Path], outputs: [Output]) -> Targets {
-  claim if succeeds {
-    locate(outputs) returned _ and every output in outputs {
-      file_rules.spares_report(output.path)
-        and every input in inputs { file_rules.spares_input(output.path, input) }
+    if identity.compare(input, destination(output.path), @view) != :apart {
+      return :overwritten(failure(:bad_argument, "{output.label} would overwrite an input"))
     }
   }
 
-  targets = locate(outputs)
-  for at, input in inputs {
-    invariant every done in inputs[..at] {
-      every output in outputs { file_rules.spares_input(output.path, done) }
-    }
-
-    // The input has been read, so it isn't to blame for a failure here.
-    culprit = targets.overwriter(input) catch e {
-      fail failure(:output_lost, "can't tell if an output is an input: {e.unquoted()}")
-    }
-
-    refuse_to_overwrite(culprit)
-  }
-
-  stderr_guard.protect_report(outputs)
-  targets
+  :safe
 }
 
 // Call this just before the output at this position is saved. A disk that ignores case can take two

@@ -30,6 +30,17 @@ pub fn list_outputs(options: Options) -> List<Output> {
       }
   }
 
+  // No copy is left out.
+  claim if succeeds {
+    every at, file in options.files {
+      any output in result {
+        output.content is :cleaned_copy(index)
+          and index == at
+          and output.path == place_for(options, file)
+      }
+    }
+  }
+
   var outputs = List<Output>()
   if options.out_dir is some(folder) {
     if options.out is not none { fail failure(:bad_argument, "--out can't go with --out-dir") }
@@ -43,10 +54,17 @@ pub fn list_outputs(options: Options) -> List<Output> {
   }
 
   for at, file in options.files { outputs.push(output_for(options, file, at)) }
+  prove every at, file in options.files {
+    output = outputs[first_copy(options) + at]
+    output.content is :cleaned_copy(index)
+      and index == at
+      and output.path == place_for(options, file)
+  }
+
   outputs
 }
 
-pub spec fn first_copy(options: Options) -> Int {
+spec fn first_copy(options: Options) -> Int {
   (if options.out_dir is none { 0 } else { 1 }) + (if options.adopt is none { 0 } else { 1 })
 }
 
