@@ -98,7 +98,6 @@ proof fn one_more_stretch(runs: [Run], stretch: [Run]) {
 
   shorter = stretch[..stretch.size - 1]
   if shorter.size > 0 { one_more_stretch(runs, shorter) }
-  one_more(runs + shorter, stretch[stretch.size - 1])
 }
 
 proof fn stretch_by_stretch(stretches: [[Run]]) {

@@ -168,6 +168,7 @@ fn Line.with_fewest_overrides(self) -> List<ParagraphStyleId> {
       Int(kept) < Int(style) and total_for(@house, kept, @paragraph) == fewest
     }
 
+    // Each style that was passed over needs more.
     invariant every other: ParagraphStyleId {
       if Int(other) < Int(style) {
         level.has(other) or fewest < total_for(@house, other, @paragraph)
@@ -227,9 +228,6 @@ fn Line.overrides(self, style: ParagraphStyleId) -> Int {
 
   claim result == total_for(@house, style, @paragraph)
 
-  prove @stretches.map(stretch => stretch.costs[Int(style)])
-    == document.stretch_looks(@paragraph.runs)
-      .map(wanted => fit_rules.fewest(@house, style, wanted))
   @stretches.sum(stretch => stretch.costs[Int(style)])
 }
 

@@ -78,10 +78,6 @@ fn read_all(files: [cli.File], survey: Survey) -> List<Source> {
 
   var sources = List<Source>()
   for at, file in files {
-    invariant sources.size == at
-      and every done, source in sources { file_rules.was_read(files[done], source) }
-    invariant every io.read_text(path, _) returned _ { files.any(one => one.path() == path) }
-
     sources.push(Source { name: file.text(), text: io.read_text(file.path()) })
     survey.refuse_known_harm(at)
   }

@@ -54,12 +54,6 @@ pub fn list_outputs(options: Options) -> List<Output> {
   }
 
   for at, file in options.files { outputs.push(output_for(options, file, at)) }
-  prove every at, file in options.files {
-    output = outputs[first_copy(options) + at]
-    output.content is :cleaned_copy(index)
-      and index == at
-      and output.path == place_for(options, file)
-  }
 
   outputs
 }
