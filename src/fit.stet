@@ -241,6 +241,7 @@ inline fn Line.lost_and_styled_characters(self, style: ParagraphStyleId) -> (Int
     invariant (lost, styled)
       == fit_rules.lost_and_styled(@house, style, runs_of(@stretches[..index]))
 
+    fewest = stretch.costs[Int(style)]
     for at, run in stretch.runs {
       invariant (lost, styled) == fit_rules.lost_and_styled(
         @house,
@@ -248,9 +249,9 @@ inline fn Line.lost_and_styled_characters(self, style: ParagraphStyleId) -> (Int
         runs_of(@stretches[..index]) + stretch.runs[..at],
       )
 
-      keeps_one = run.style is not none and stretch.fits(@house, style, run.style)
+      keeps_one = run.style is not none and cost(@house, style, run.style, run.look) == fewest
       if run.style is not none and not keeps_one { lost += characters_in(run) }
-      if keeps_one or not stretch.fits(@house, style, none) { styled += characters_in(run) }
+      if keeps_one or cost(@house, style, none, run.look) > fewest { styled += characters_in(run) }
     }
   }
 
@@ -261,24 +262,15 @@ inline fn Line.lost_and_styled_characters(self, style: ParagraphStyleId) -> (Int
 fn Line.character_style_changes(self, style: ParagraphStyleId) -> Int {
   var changes = 0
   for stretch in @stretches {
+    fewest = stretch.costs[Int(style)]
     for at, run in stretch.runs {
       // Snapping can leave two runs alike, and they mustn't count twice.
       is_repeat = at > 0 and stretch.runs[at - 1].style == run.style
-      if not is_repeat and not stretch.fits(@house, style, run.style) { changes += 1 }
+      if not is_repeat and cost(@house, style, run.style, run.look) > fewest { changes += 1 }
     }
   }
 
   changes
-}
-
-// Whether the character style fits as well as any, under this paragraph style.
-fn Stretch.fits(
-  self,
-  house: Sheet,
-  paragraph: ParagraphStyleId,
-  character: CharacterStyleId?,
-) -> Bool {
-  cost(house, paragraph, character, @runs[0].look) == @costs[Int(paragraph)]
 }
 
 // A blank line counts as one.
