@@ -5,33 +5,16 @@ import server/scenarios {
 import /src/samples { house_text }
 import ./machine { ad_report, cleaned_ad, expect_cleaned, refused, with_tool }
 
-const price =
-  "<font Futura><size 18><weight bold><color #C8102E>PRICE</color></weight></size></font>"
+const ad1: [u8] = embed "../../examples/campaign/ad1.txt"
+const ad2: [u8] = embed "../../examples/campaign/ad2.txt"
+const ad3: [u8] = embed "../../examples/campaign/ad3.txt"
 
 // Three ads. Small print and a big price each recur three times among them, but in no one ad.
 fn with_campaign(scene: fn()) {
   with_tool(() => {
-    write_file(
-      "ad1",
-      """
-        <para Headline>Peach Week
-        <para Body>Now {price.replace("PRICE", "$2")} a pound.
-        <para Body><size 7>While supplies last.</size>
-
-        """,
-    )
-    write_file(
-      "ad2",
-      """
-        <para Body>Plums {price.replace("PRICE", "$3")}, figs {price.replace("PRICE", "$5")}.
-        <para Body><size 7>Limit <weight bold>two</weight> each.</size>
-
-        """,
-    )
-    write_file(
-      "spring/ad3",
-      "<para Body><size 7>Prices may vary.</size>\n<para Body>By <font Didot>Harbor</font>.\n",
-    )
+    write_file("ad1", ad1)
+    write_file("ad2", ad2)
+    write_file("spring/ad3", ad3)
     scene()
   })
 }

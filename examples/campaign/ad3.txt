@@ -1,0 +1,2 @@
+<para Body><size 7>Prices may vary.</size>
+<para Body>By <font Didot>Harbor</font>.
