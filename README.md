@@ -178,7 +178,7 @@ Clean them with this command:
 
     out/styleclean -s examples/callout.styles examples/untagged.txt
 
-Each line gets the paragraph style that suits most of its characters:
+Each line gets the paragraph style that suits most of its characters, and the report follows them:
 
     <para Callout>Everything must go<char Plain> now</char>
     <para Body>Come and get it <char Strong>now</char>
